@@ -1,0 +1,81 @@
+// Exact fractions of any size, none of them negative.
+import big { Nat }
+
+// It needn't be in lowest terms, so compare values with `is_less` and not with `==`.
+pub data Fraction { numerator: Nat, denominator: Nat } where not denominator.is_zero()
+
+pub fn natural(number: Int) -> Nat {
+  require number >= 0
+  claim result.value() == number
+
+  Nat.from_u64(u64(number))
+}
+
+pub fn Fraction.new(numerator: Int, denominator: Int) -> Fraction {
+  require numerator >= 0, denominator > 0
+  claim result.numerator.value() == numerator and result.denominator.value() == denominator
+
+  Fraction { numerator: natural(numerator), denominator: natural(denominator) }
+}
+
+pub spec fn at_most(a: Fraction, b: Fraction) -> Bool {
+  a.numerator.value() * b.denominator.value() <= b.numerator.value() * a.denominator.value()
+}
+
+// Whether `difference` is `high` minus `low`.
+pub spec fn is_difference(difference: Fraction, high: Fraction, low: Fraction) -> Bool {
+  difference.denominator.value() == high.denominator.value() * low.denominator.value()
+    and difference.numerator.value()
+      == high.numerator.value() * low.denominator.value()
+        - low.numerator.value() * high.denominator.value()
+}
+
+pub proof fn at_most_is_transitive(a: Fraction, b: Fraction, c: Fraction) {
+  claim if at_most(a, b) and at_most(b, c) { at_most(a, c) }
+}
+
+pub fn Fraction.is_less(self, other: Fraction) -> Bool {
+  claim result == not at_most(other, self)
+
+  @numerator.mul(other.denominator).compare(other.numerator.mul(@denominator)) < 0
+}
+
+pub fn Fraction.minus(self, other: Fraction) -> Fraction {
+  proved require at_most(other, self)
+  claim is_difference(result, self, other)
+
+  numerator = @numerator.mul(other.denominator).checked_sub(other.numerator.mul(@denominator))
+    else panic("the second fraction is the smaller")
+  Fraction { numerator, denominator: @denominator.mul(other.denominator) }
+}
+
+// Divides by a number that's known to be a factor.
+pub fn divide_exactly(dividend: Nat, factor: Nat) -> Nat {
+  claim result.value() * factor.value() == dividend.value()
+
+  division = dividend.div_rem(factor) else panic("a factor isn't zero")
+  if not division.remainder.is_zero() { panic("a factor leaves no remainder") }
+  division.quotient
+}
+
+// Writes the fraction in lowest terms, as in 5/12, or as a whole number if it is one.
+pub fn Fraction.exact_text(self) -> Text {
+  common = @numerator.gcd(@denominator)
+  numerator = divide_exactly(@numerator, common)
+  denominator = divide_exactly(@denominator, common)
+  if denominator == natural(1) { "{numerator}" } else { "{numerator}/{denominator}" }
+}
+
+test "a fraction is written in lowest terms" {
+  expect Fraction(10, 24).exact_text() == "5/12"
+  expect Fraction(0, 7).exact_text() == "0"
+  expect Fraction(21, 7).exact_text() == "3"
+}
+
+test "fractions that a float couldn't tell apart are compared and subtracted exactly" {
+  third = Fraction(1, 3)
+  nearly = Fraction(333_333_333_333_333_333, 1_000_000_000_000_000_000)
+  expect nearly.is_less(third) and not third.is_less(nearly)
+  expect not third.is_less(Fraction(2, 6))
+  expect third.minus(nearly).exact_text() == "1/3000000000000000000"
+}

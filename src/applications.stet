@@ -1,0 +1,51 @@
+// A day's applications, counted by party size.
+import ./rules { PartySize }
+
+// Some parties of one size. A ranger writes it as SIZE=COUNT.
+pub data Entry { size: PartySize, count: Int } where count >= 0
+
+pub Entry is Shown {
+  fn text(self) -> Text { "{@size}={@count}" }
+}
+
+pub Entry is FromText {
+  misfit = "must be SIZE=COUNT, such as 4=12 for twelve parties of four"
+
+  fn read(text: Str) -> Entry? {
+    (size_text, count_text) = text.cut('=')
+    size = try PartySize.of(try size_text.parse_digits(10))
+    count = try Int.of(try (try count_text).parse_digits(10))
+    Entry { size, count }
+  }
+}
+
+pub type Applications { pub readonly by_size: List<Entry>, pub readonly people: Int }
+  // Each size is listed once, so it gets one chance. The smallest is first.
+  claim every i in 1..@by_size.size { @by_size[i - 1].size < @by_size[i].size }
+  claim @by_size.size > 0 and every entry in @by_size { entry.count > 0 }
+
+pub table Problem | message: LogLine {
+  no_parties      | "there are no applications"
+  too_many_people | "there are too many people to count"
+}
+
+// Adds up entries that have the same size, and leaves out sizes that nobody applied for.
+pub fn Applications.new(entries: [Entry]) -> Applications {
+  var by_size = List<Entry>(), people = 0
+  for entry in entries {
+    if entry.count == 0 { continue }
+    people = Int.of(people + i128(entry.size) * entry.count) else fail Problem.too_many_people
+
+    at = by_size.find_where(listed => listed.size >= entry.size) else by_size.size
+    if at < by_size.size and by_size[at].size == entry.size {
+      by_size[at].count += entry.count
+    } else {
+      by_size.insert(at, entry)
+    }
+  }
+
+  if by_size.is_empty() { fail Problem.no_parties }
+  Applications { by_size, people }
+}
+
+pub fn Applications.parties(self) -> Int { @by_size.sum(entry => entry.count) }

@@ -1,0 +1,69 @@
+// What a rule gives on average, and the running totals that it's worked out from.
+import big { Nat }
+import ./applications { Applications }
+import ./fraction { Fraction, natural }
+import ./rules { Rule }
+
+pub type Quota = Int where it >= 1
+pub data Day { quota: Quota, applications: Applications }
+
+pub data Odds {
+  rule: Rule,
+  chances: List<Fraction>,  // a party's chance, for each size in the order of the applications
+  unused: Fraction,         // the expected number of the quota's places that stay empty
+  usage: Fraction,          // the expected share of the quota's places that are filled
+  over: Fraction,           // the expected number of people beyond the quota
+} where chances.size > 0
+
+// Expected numbers so far. Each is a whole number of parts, of which `scale` make 1.
+pub type Tally {
+  pub readonly day: Day,
+  pub readonly rule: Rule,
+  pub readonly scale: Nat,
+  parties_admitted: List<Nat>,
+  people_over: Nat,
+}
+
+pub fn Tally.new(day: Day, rule: Rule, scale: Nat) -> Tally {
+  parties_admitted = List.filled(day.applications.by_size.size, Nat.zero())
+  Tally { day, rule, scale, parties_admitted, people_over: Nat.zero() }
+}
+
+// Counts the admission of one whole party, whose size is at `index` in the applications. `chance`
+// is how likely that is to happen with `places_left` free.
+pub fn Tally.admit(edit self, index: Size, places_left: Int, chance: Nat) {
+  // No admission is ever counted that would break the cap.
+  proved require index < @day.applications.by_size.size
+    and places_left > 0
+    and @day.applications.by_size[index].size <= places_left + @rule.allowance()
+
+  @parties_admitted[index] = @parties_admitted[index].add(chance)
+  size = @day.applications.by_size[index].size
+  if size > places_left {
+    @people_over = @people_over.add(chance.mul(natural(size - places_left)))
+  }
+}
+
+pub fn Tally.odds(self) -> Odds {
+  claim result.rule == @rule
+  claim result.chances.size == @day.applications.by_size.size
+
+  var chances = List<Fraction>(), people = Nat.zero()
+  for index, entry in @day.applications.by_size {
+    // Parties of one size are interchangeable, so they share that size's admissions equally.
+    admitted = @parties_admitted[index]
+    chances.push(Fraction { numerator: admitted, denominator: @scale.mul(natural(entry.count)) })
+    people = people.add(admitted.mul(natural(entry.size)))
+  }
+
+  places = @scale.mul(natural(@day.quota))
+  filled = people.checked_sub(@people_over) else panic("those over the quota were admitted")
+  empty = places.checked_sub(filled) else panic("no place is filled twice")
+  Odds {
+    rule: @rule,
+    chances,
+    unused: Fraction { numerator: empty, denominator: @scale },
+    usage: Fraction { numerator: filled, denominator: places },
+    over: Fraction { numerator: @people_over, denominator: @scale },
+  }
+}

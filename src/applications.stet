@@ -21,7 +21,9 @@ pub Entry is FromText {
 
 pub type Applications { pub readonly by_size: List<Entry>, pub readonly people: Int }
   // Each size is listed once, so it gets one chance. The smallest is first.
-  claim every i in 1..@by_size.size { @by_size[i - 1].size < @by_size[i].size }
+  claim every i in 0..@by_size.size {
+    every j in 0..i { @by_size[j].size < @by_size[i].size }
+  }
   claim @by_size.size > 0 and every entry in @by_size { entry.count > 0 }
 
 pub table Problem | message: LogLine {

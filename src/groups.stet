@@ -5,7 +5,7 @@ import ./applications { Entry }
 import ./fraction { divide_exactly, natural }
 import ./rules { PartySize, Places }
 
-// A number for each shape, found at `rows[parties][people]`. Zeros are left out.
+// A number for each shape, found at `rows[parties][people]`. A missing one is 0.
 pub data ByShape { rows: List<Map<Int, Nat>> = [] }
 
 pub fn ByShape.get(self, parties: Int, people: Int) -> read Nat? {
@@ -18,6 +18,12 @@ pub fn ByShape.add(edit self, parties: Int, people: Int, take amount: Nat) {
     total = total.add(amount)
   } else {
     @rows[parties][people] = amount
+  }
+}
+
+pub fn ByShape.add_all(edit self, take other: ByShape) {
+  for parties, row in take other.rows {
+    for (people, amount) in row.into_list() { @add(parties, people, amount) }
   }
 }
 
@@ -73,4 +79,32 @@ pub fn Groups.without_one(self, size: PartySize) -> Groups {
   }
 
   Groups { counts, max_people: @max_people }
+}
+
+pub fn Groups.has_shape(self, parties: Int, people: Int) -> Bool {
+  @counts.get(parties, people) is not none
+}
+
+// Changes each amount, given its number of parties, and drops the shapes that no group has.
+pub fn Groups.adjust(self, amounts: ByShape, change: fn(Int, Nat) -> Nat) -> ByShape {
+  var changed = ByShape {}
+  for parties, row in amounts.rows {
+    for people, amount in row {
+      if @has_shape(parties, people) { changed.add(parties, people, change(parties, amount)) }
+    }
+  }
+
+  changed
+}
+
+// The sum over all the groups, each of which is worth the amount for its shape.
+pub fn Groups.total(self, amounts: ByShape) -> Nat {
+  var sum = Nat.zero()
+  for parties, row in amounts.rows {
+    for people, amount in row {
+      if @counts.get(parties, people) is some(count) { sum = sum.add(amount.mul(count)) }
+    }
+  }
+
+  sum
 }

@@ -1,5 +1,5 @@
 import ./fraction { Fraction }
-import ./models { day_of, try_every_order }
+import ./models { day_of, draw_one_at_a_time, try_every_order }
 
 type SmallSize = Int where 1 <= it <= 9
 type SmallQuota = Int where 1 <= it <= 24
@@ -56,4 +56,48 @@ test "the odds are those of trying every order" (quota: SmallQuota, sizes: FewPa
 test "long endings, and parties that never fit, match every order at each quota" {
   rule = each(Rule.stop, Rule.skip, Rule.overrun(2))
   expect_same_as_every_order(rule, each(1..=24), [1, 1, 1, 2, 2, 3, 5, 8])
+}
+
+fn expect_same_as_one_at_a_time(rule: Rule, day: Day) {
+  odds = odds_under(day, rule)
+  totals = draw_one_at_a_time(rule, day.quota, day.applications.by_size)
+
+  for index, entry in day.applications.by_size {
+    denominator = totals.orders.mul(natural(entry.count))
+    expect odds.chances[index].exact_text()
+      == Fraction { numerator: totals.wins[index], denominator }.exact_text()
+  }
+
+  expect odds.unused.exact_text()
+    == Fraction { numerator: totals.unused, denominator: totals.orders }.exact_text()
+  expect odds.over.exact_text()
+    == Fraction { numerator: totals.over, denominator: totals.orders }.exact_text()
+}
+
+type MediumSize = Int where 1 <= it <= 15
+type MediumCount = Int where 1 <= it <= 4
+type MediumQuota = Int where 1 <= it <= 50
+type Allowance = Int where 0 <= it <= 6
+
+test "a day of up to 16 parties matches drawing one at a time" (
+  quota: MediumQuota,
+  entries: [(MediumSize, MediumCount); 4],
+  allowance: Allowance,
+) {
+  day = day_of(quota, entries.map(((size, count)) => "{size}={count}").join(" "))
+  expect_same_as_one_at_a_time(each(Rule.stop, Rule.skip, Rule.overrun(allowance)), day)
+}
+
+// With far more parties than can get in, the common denominator is much less than a factorial.
+test "a crowded day, and one with many sizes, match drawing one at a time" {
+  day = each(day_of(9, "1=2 2=25 5=30"), day_of(26, "1=2 2=2 3=2 4=2 5=1 7=1 9=1 12=1"))
+  expect_same_as_one_at_a_time(each(Rule.stop, Rule.skip, Rule.overrun(2)), day)
+}
+
+test "the largest numbers don't overflow" {
+  most = Int.max_value()
+  expect chances(odds_under(day_of(most, "1=2"), :stop)) == "1"
+  expect chances(odds_under(day_of(1, "1={most}"), :skip)) == "1/{most}"
+  expect chances(odds_under(day_of(most - 1, "1=1 {most - 1}=1"), :skip)) == "1/2 1/2"
+  expect chances(odds_under(day_of(most - 1, "1=1 {most - 1}=1"), :overrun(most))) == "1/2 1"
 }

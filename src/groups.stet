@@ -53,7 +53,8 @@ pub fn Groups.including(self, entry: Entry) -> Groups {
   var counts = ByShape {}
   for parties, row in @counts.rows {
     for people, count in row {
-      for chosen, ways in choices.first_items((@max_people - people) / entry.size + 1) {
+      for chosen, ways in choices {
+        if chosen * entry.size > @max_people - people { break }
         counts.add(parties + chosen, people + chosen * entry.size, count.mul(ways))
       }
     }

@@ -9,7 +9,7 @@ pub Entry is Shown {
 }
 
 pub Entry is FromText {
-  misfit = "must be SIZE=COUNT, such as 4=12 for twelve parties of four"
+  misfit = "must be two whole numbers, such as 4=12, with a size of at least 1"
 
   fn read(text: Str) -> Entry? {
     (size_text, count_text) = text.cut('=')

@@ -1,0 +1,117 @@
+// Lays out the comparison of the rules for a ranger to read.
+import unicode
+import ./fraction { Fraction }
+import ./odds { Day, Odds }
+import ./recommend { Target, gap, meets, recommend }
+import ./rounding { amount_text, percent_text }
+import ./rules { Rule }
+
+fn rule_name(rule: Rule) -> Text {
+  match rule {
+    :skip => "skip"
+    :stop => "stop"
+    :overrun(extra) => "overrun {extra}"
+  }
+}
+
+type Unit = chance | people | usage
+
+// One quantity, with its value under each rule.
+data Measure { label: Text, unit: Unit, values: List<Fraction> }
+
+fn measures_of(day: Day, compared: [Odds]) -> List<Measure> {
+  var measures = List<Measure>()
+  for index, entry in day.applications.by_size {
+    label = "Party of {entry.size} ({entry.count} applied)"
+    measures.push(Measure {
+      label,
+      unit: :chance,
+      values: compared.map(odds => odds.chances[index]),
+    })
+  }
+
+  measures + [
+    Measure { label: "Gap between sizes", unit: :chance, values: compared.map(gap) },
+    Measure {
+      label: "Expected unused places",
+      unit: :people,
+      values: compared.map(odds => odds.unused),
+    },
+    Measure {
+      label: "Expected people over",
+      unit: :people,
+      values: compared.map(odds => odds.over),
+    },
+    Measure { label: "Expected usage", unit: :usage, values: compared.map(odds => odds.usage) },
+  ]
+}
+
+fn rounded_text(value: Fraction, unit: Unit, target: Target) -> Text {
+  match unit {
+    :chance => percent_text(value)
+    :people => amount_text(value)
+    :usage => percent_text(value, goal: target)
+  }
+}
+
+data Row { label: Text, cells: List<Text> }
+
+fn table_text(title: Str, compared: [Odds], rows: [Row]) -> Text {
+  var lines: List<List<Text>> = [[title] + compared.map(odds => rule_name(odds.rule))]
+  for row in rows { lines.push([row.label] + row.cells) }
+  unicode.format_table(
+    lines,
+    [unicode.Align.left] + List.filled(compared.size, unicode.Align.right),
+  )
+}
+
+fn rounded_table(day: Day, compared: [Odds], target: Target) -> Text {
+  caps = compared.map(odds => "{i128(day.quota) + odds.rule.allowance()}")
+  var rows: List<Row> = [Row { label: "Cap on people", cells: caps }]
+  for measure in measures_of(day, compared) {
+    cells = measure.values.map(value => rounded_text(value, measure.unit, target))
+    rows.push(Row { label: measure.label, cells })
+  }
+
+  answers = compared.map(odds => copy (if meets(odds, target) { "yes" } else { "no" }))
+  rows.push(Row { label: "Meets the target", cells: answers })
+  table_text("Rule", compared, rows)
+}
+
+// A size that can't get in has a chance of 0, so the gap then says little about the other sizes.
+fn warnings(day: Day, compared: [Odds]) -> Text {
+  var text = ""
+  for entry in day.applications.by_size {
+    barring = compared.map(odds => odds.rule).filter(rule => not rule.admits(day.quota, entry.size))
+    if barring.is_empty() { continue }
+    names = if barring.size == compared.size {
+      "any rule"
+    } else {
+      barring.map(rule_name).join(" or ")
+    }
+
+    text.add(
+      "Warning: a party of {entry.size} can never fit under {names}, and its 0% sets the gap.\n"
+    )
+  }
+
+  text
+}
+
+fn recommendation(compared: [Odds], target: Target) -> Text {
+  chosen =
+    recommend(compared, target) else return "Recommended: none. No rule meets the usage target.\n"
+  "Recommended: {rule_name(compared[chosen].rule)}. No rule that meets the target has a smaller gap.\n"
+}
+
+pub fn report(day: Day, compared: [Odds], target: Target) -> Text {
+  parties = day.applications.parties().with_noun("party", "parties")
+  people = day.applications.people.with_noun("person", "people")
+  places = day.quota.with_noun("place", "places")
+  sections: List<Text> = [
+    "{parties} ({people}) applied for {places}. The usage target is {target}%.\n",
+    rounded_table(day, compared, target),
+    warnings(day, compared) + recommendation(compared, target),
+  ]
+  sections.join("\n")
+}

@@ -15,6 +15,7 @@ data Options {
   quota: Quota,          // how many people may start the trail
   overrun: Places = 2,   // how many people the overrun rule may admit beyond the quota
   target: Target = 90,   // the percentage of the quota that a rule has to fill on average
+  exact: Bool,           // print the exact fractions even if they're too long for a table
 }
 
 Options is cli.Cli {
@@ -22,6 +23,7 @@ Options is cli.Cli {
   quota as "-q --quota PEOPLE"
   overrun as "-o --overrun PEOPLE"
   target as "-t --target PERCENT"
+  exact as "-e --exact"
 }
 
 fn main() -> u8 {
@@ -33,7 +35,7 @@ fn main() -> u8 {
   day = Day { quota: options.quota, applications }
   compared =
     [Rule.skip, Rule.stop, Rule.overrun(options.overrun)].map(rule => odds_under(day, rule))
-  io.with_stdout(add => add(report(day, compared, options.target))) catch e {
+  io.with_stdout(add => add(report(day, compared, options.target, options.exact))) catch e {
     return io.report(1, "permit-odds: the output is incomplete: {e}")
   }
 

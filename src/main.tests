@@ -27,6 +27,14 @@ const small_day = """
   Expected usage          91.67%  75.00%    100.00%
   Meets the target           yes      no        yes
 
+  Exact values             skip  stop  overrun 2
+  Party of 2 (2 applied)    2/3   1/2        2/3
+  Party of 3 (1 applied)    1/3   1/3        2/3
+  Gap between sizes         1/3   1/6          0
+  Expected unused places    1/3     1          0
+  Expected people over        0     0        2/3
+  Expected usage          11/12   3/4          1
+
   Recommended: overrun 2. No rule that meets the target has a smaller gap.
 
   """
@@ -47,6 +55,28 @@ test "the target decides which rule is recommended" with scenarios {
     expect_line("{day} --target 75.01", "Recommended: skip. {reason}")
     expect_line("{day} --target 91.67", "Recommended: none. No rule meets the usage target.")
     expect_line("{day} --target 91.67", "Expected usage <91.67% 75.00% <91.67%")
+  })
+}
+
+// There's one place, so a party of 1 has to be the first of its size, or under stop the first of
+// all.
+test "long fractions are printed on request, one to a line" with scenarios {
+  with_tool(() => {
+    day = "--quota 1 --overrun 0 1=1000000000000000000 2=1"
+    expect_line(
+      day,
+      "These are rounded from exact fractions, which are long. Add --exact to see them.",
+    )
+    expect_line(
+      "{day} --exact",
+      "Party of 1 (1000000000000000000 applied), skip: 1/1000000000000000000",
+    )
+    expect_line(
+      "{day} --exact",
+      "Party of 1 (1000000000000000000 applied), stop: 1/1000000000000000001",
+    )
+    expect_line("{day} --exact", "Expected unused places, stop: 1/1000000000000000001")
+    expect run_command("--quota 4 --exact 2=2 3=1") == CommandResult { stdout: small_day }
   })
 }
 

@@ -78,6 +78,31 @@ fn rounded_table(day: Day, compared: [Odds], target: Target) -> Text {
   table_text("Rule", compared, rows)
 }
 
+const terminal_width = 80
+
+// On a busy day a fraction has hundreds of digits, and would bury the rest of the report.
+fn exact_values(day: Day, compared: [Odds], shows_long_fractions: Bool) -> Text {
+  rows = measures_of(day, compared).map(measure => Row {
+    label: measure.label,
+    cells: measure.values.map(value => value.exact_text()),
+  })
+
+  as_table = table_text("Exact values", compared, rows)
+  if as_table.lines().all(line => line.size <= terminal_width) { return as_table }
+  if not shows_long_fractions {
+    return "These are rounded from exact fractions, which are long. Add --exact to see them.\n"
+  }
+
+  var text = "Exact values\n"
+  for row in rows {
+    for index, cell in row.cells {
+      text.add("{row.label}, {rule_name(compared[index].rule)}: {cell}\n")
+    }
+  }
+
+  text
+}
+
 // A size that can't get in has a chance of 0, so the gap then says little about the other sizes.
 fn warnings(day: Day, compared: [Odds]) -> Text {
   var text = ""
@@ -104,13 +129,14 @@ fn recommendation(compared: [Odds], target: Target) -> Text {
   "Recommended: {rule_name(compared[chosen].rule)}. No rule that meets the target has a smaller gap.\n"
 }
 
-pub fn report(day: Day, compared: [Odds], target: Target) -> Text {
+pub fn report(day: Day, compared: [Odds], target: Target, shows_long_fractions: Bool) -> Text {
   parties = day.applications.parties().with_noun("party", "parties")
   people = day.applications.people.with_noun("person", "people")
   places = day.quota.with_noun("place", "places")
   sections: List<Text> = [
     "{parties} ({people}) applied for {places}. The usage target is {target}%.\n",
     rounded_table(day, compared, target),
+    exact_values(day, compared, shows_long_fractions),
     warnings(day, compared) + recommendation(compared, target),
   ]
   sections.join("\n")

@@ -25,6 +25,7 @@ pub type Applications { pub readonly by_size: List<Entry>, pub readonly people: 
     every j in 0..i { @by_size[j].size < @by_size[i].size }
   }
   claim @by_size.size > 0 and every entry in @by_size { entry.count > 0 }
+  claim every entry in @by_size { entry.size <= @people }
 
 pub table Problem | message: LogLine {
   no_parties      | "there are no applications"

@@ -35,6 +35,8 @@ pub fn odds_under(day: Day, rule: Rule) -> Odds {
   claim result.rule == rule
   claim result.chances.size == day.applications.by_size.size
 
+  if day.applications.people <= day.quota { return odds_with_room_for_all(day, rule) }
+
   // A party that would be passed over even if it came first has no effect on the others.
   // Those are the largest, so the rest keep their indexes.
   by_size = day.applications.by_size
@@ -55,6 +57,18 @@ pub fn odds_under(day: Day, rule: Rule) -> Odds {
     } else {
       close_size(largest, next.key, next.value, groups[next.key.open_sizes - 1], edit endings)
     }
+  }
+
+  tally.odds()
+}
+
+// With no limit to cut them short, there'd be a great many openings, and they all end alike.
+fn odds_with_room_for_all(day: Day, rule: Rule) -> Odds {
+  require day.applications.people <= day.quota
+
+  var tally = Tally(day, rule, natural(1))
+  for index, entry in day.applications.by_size {
+    tally.admit(index, day.quota, natural(entry.count))
   }
 
   tally.odds()

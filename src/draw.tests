@@ -101,3 +101,12 @@ test "the largest numbers don't overflow" {
   expect chances(odds_under(day_of(most - 1, "1=1 {most - 1}=1"), :skip)) == "1/2 1/2"
   expect chances(odds_under(day_of(most - 1, "1=1 {most - 1}=1"), :overrun(most))) == "1/2 1"
 }
+
+test "a day with room for everyone is answered at once, however large" {
+  odds = odds_under(
+    day_of(5_000_000, "1=1000000 3=1000000"),
+    each(Rule.stop, Rule.skip, Rule.overrun(2)),
+  )
+  expect chances(odds) == "1 1"
+  expect odds.unused.exact_text() == "1000000"
+}

@@ -1,0 +1,16 @@
+#!/bin/sh
+# Tests the output and exit codes of the built program, $PROGRAM. It runs in an empty folder.
+set -eu
+
+"$PROGRAM" --quota 4 2=2 3=1 > out
+grep -q '^Party of 2 (2 applied) *2/3 *1/2 *2/3$' out
+grep -q '^Recommended: overrun 2\.' out
+
+code=0
+"$PROGRAM" --quota 0 2=2 > out 2> err || code=$?
+test "$code" = 2
+test ! -s out
+grep -q 'must be at least 1' err
+
+"$PROGRAM" --help > out
+grep -q 'SIZE=COUNT' out

@@ -30,10 +30,6 @@ pub spec fn is_difference(difference: Fraction, high: Fraction, low: Fraction) -
         - low.numerator.value() * high.denominator.value()
 }
 
-pub proof fn at_most_is_transitive(a: Fraction, b: Fraction, c: Fraction) {
-  claim if at_most(a, b) and at_most(b, c) { at_most(a, c) }
-}
-
 pub fn Fraction.is_less(self, other: Fraction) -> Bool {
   claim result == not at_most(other, self)
 

@@ -1,5 +1,5 @@
 // Chooses among the rules. Everything here is compared exactly.
-import ./fraction { Fraction, at_most, at_most_is_transitive, is_difference }
+import ./fraction { Fraction, at_most, is_difference }
 import ./odds { Odds }
 
 pub type Percent = Decimal(2)
@@ -12,16 +12,8 @@ fn lowest(chances: [Fraction]) -> Fraction {
   claim chances.has(result) and every chance in chances { at_most(result, chance) }
 
   var low = chances[0]
-  for at, chance in chances {
-    invariant chances.has(low) and every i in 0..at { at_most(low, chances[i]) }
-
-    if chance.is_less(low) {
-      prove every i in 0..at { at_most(chance, chances[i]) } by {
-        at_most_is_transitive(chance, low, chances[i])
-      }
-
-      low = chance
-    }
+  for chance in chances {
+    if chance.is_less(low) { low = chance }
   }
 
   low
@@ -32,16 +24,8 @@ fn highest(chances: [Fraction]) -> Fraction {
   claim chances.has(result) and every chance in chances { at_most(chance, result) }
 
   var high = chances[0]
-  for at, chance in chances {
-    invariant chances.has(high) and every i in 0..at { at_most(chances[i], high) }
-
-    if high.is_less(chance) {
-      prove every i in 0..at { at_most(chances[i], chance) } by {
-        at_most_is_transitive(chances[i], high, chance)
-      }
-
-      high = chance
-    }
+  for chance in chances {
+    if high.is_less(chance) { high = chance }
   }
 
   high
@@ -110,8 +94,6 @@ pub fn recommend(candidates: [Odds], target: Target) -> Size? {
       if not is_better(odds, candidates[chosen]) { continue }
       prove every i in 0..at {
         if meets(candidates[i], target) { at_most(gap(odds), gap(candidates[i])) }
-      } by {
-        at_most_is_transitive(gap(odds), gap(candidates[chosen]), gap(candidates[i]))
       }
     }
 

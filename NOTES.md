@@ -5,6 +5,7 @@
 - **May an overrun begin when the quota is exactly full?** Here it may not. The overrun only lets a party finish off the last places, so at most one party a day goes over.
 - **What does the usage target measure?** Here it's the share of the quota's places that are filled, on average over all draws. People over the quota don't count toward it.
 - **Does a size that can never fit count in the gap?** Here it does, with a chance of 0. The gap is then just the best chance, which favors the rule that admits the fewest, so the report warns of such a size.
+- **Should a fraction with hundreds of digits be printed unasked?** Here it isn't. Exact fractions are printed when their table fits in 80 columns, and otherwise with `--exact`.
 
 ## Rules that must always hold
 1. A party is admitted whole or left out.
@@ -13,3 +14,12 @@
 4. Parties of equal size have equal chances.
 5. The recommended rule meets the usage target, and no rule that meets it has a smaller gap. If any rule meets the target, one is recommended.
 6. Rounding never decides anything, and never makes a chance look certain or impossible when it isn't.
+
+## Other rules
+- The quota counts people, and each party is one ticket in the draw, whatever its size.
+- Under the stop rule, a party that's larger than the whole quota still ends the draw when it's drawn.
+- Between rules with equal gaps, the lower cap wins, then the higher usage, and then the first of skip, stop and overrun.
+- If no rule meets the target, none is recommended, and the exit code is still 0.
+- Entries for the same size are added up. A size with a count of 0 is left out of the report and the gap. A day with no parties is refused.
+- The quota, the overrun and the total number of people each have to fit in a signed 64-bit number. There's no other limit.
+- Figures are rounded to two decimal places, halves up. Where that would mislead, they're shown as `<0.01%`, `>99.99%` or `<0.01`, and a usage just short of a 90% target as `<90.00%`.

@@ -26,6 +26,13 @@ pub type Applications { pub readonly by_size: List<Entry>, pub readonly people: 
   }
   claim @by_size.size > 0 and every entry in @by_size { entry.count > 0 }
   claim every entry in @by_size { entry.size <= @people }
+  claim @people == people_in(@by_size)
+
+pub spec fn people_in(entries: [Entry]) -> Int { entries.sum(entry => entry.size * entry.count) }
+
+spec fn parties_of_size(entries: [Entry], size: Int) -> Int {
+  entries.sum(entry => if entry.size == size { entry.count } else { 0 })
+}
 
 pub table Problem | message: LogLine {
   no_parties      | "there are no applications"
@@ -34,8 +41,23 @@ pub table Problem | message: LogLine {
 
 // Adds up entries that have the same size, and leaves out sizes that nobody applied for.
 pub fn Applications.new(entries: [Entry]) -> Applications {
+  // No party is lost, invented or given another size.
+  claim if succeeds {
+    every size: Int {
+      parties_of_size(result.by_size, size) == parties_of_size(entries, size)
+    }
+  }
+
+  // A day is only refused if it has nobody, or more people than an Int can hold.
+  claim succeeds == (1 <= people_in(entries) <= Int.max_value())
+
   var by_size = List<Entry>(), people = 0
-  for entry in entries {
+  for done, entry in entries {
+    invariant people == people_in(by_size) and people == people_in(entries[..done])
+    invariant every size: Int {
+      parties_of_size(by_size, size) == parties_of_size(entries[..done], size)
+    }
+
     if entry.count == 0 { continue }
     people = Int.of(people + i128(entry.size) * entry.count) else fail Problem.too_many_people
 

@@ -7,6 +7,10 @@ test "an entry is a size and a count" {
   expect Entry.read("4=0") == Entry { size: 4, count: 0 }
 }
 
+test "any entry is read back as it's written" (entry: Entry) {
+  expect Entry.read("{entry}") == entry
+}
+
 test "anything else isn't an entry" {
   text = each("", "4", "4=", "=4", "0=3", "-1=3", "4=-1", "4=1.5", "4=1=1", "1=9223372036854775808")
   expect Entry.read(text) is none

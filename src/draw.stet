@@ -13,7 +13,7 @@ import sorted { SortedMap }
 import ./applications { Entry }
 import ./fraction { divide_exactly, natural }
 import ./groups { ByShape, Groups, binomials }
-import ./odds { Day, Odds, Tally }
+import ./odds { Day, Odds, Tally, respects_the_cap }
 import ./rules { Rule }
 
 // A point in an ending. Every step leads to one that's earlier in the order of these fields, so
@@ -34,8 +34,10 @@ type Endings = SortedMap<Ending, ByShape>
 pub fn odds_under(day: Day, rule: Rule) -> Odds {
   claim result.rule == rule
   claim result.chances.size == day.applications.by_size.size
+  claim respects_the_cap(day, result)
 
-  if day.applications.people <= day.quota { return odds_with_room_for_all(day, rule) }
+  // With no limit to cut them short, there'd be a great many openings, and they all end alike.
+  if day.applications.people <= day.quota { return Tally.of_everyone(day, rule).odds() }
 
   // A party that would be passed over even if it came first has no effect on the others.
   // Those are the largest, so the rest keep their indexes.
@@ -57,18 +59,6 @@ pub fn odds_under(day: Day, rule: Rule) -> Odds {
     } else {
       close_size(largest, next.key, next.value, groups[next.key.open_sizes - 1], edit endings)
     }
-  }
-
-  tally.odds()
-}
-
-// With no limit to cut them short, there'd be a great many openings, and they all end alike.
-fn odds_with_room_for_all(day: Day, rule: Rule) -> Odds {
-  require day.applications.people <= day.quota
-
-  var tally = Tally(day, rule, natural(1))
-  for index, entry in day.applications.by_size {
-    tally.admit(index, day.quota, natural(entry.count))
   }
 
   tally.odds()

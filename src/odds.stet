@@ -1,6 +1,6 @@
 // What a rule gives on average, and the running totals that it's worked out from.
 import big { Nat }
-import ./applications { Applications }
+import ./applications { Applications, people_in }
 import ./fraction { Fraction, natural }
 import ./rules { Rule }
 
@@ -23,15 +23,33 @@ pub type Tally {
   parties_admitted: List<Nat>,
   people_over: Nat,
 }
+  claim @parties_admitted.size == @day.applications.by_size.size
+  // A party that's larger than the cap is never admitted.
+  claim every index, entry in @day.applications.by_size {
+    if entry.size > @day.quota + @rule.allowance() { @parties_admitted[index].value() == 0 }
+  }
+  // Nobody is ever over the quota, unless the rule allows it.
+  claim if @rule.allowance() == 0 { @people_over.value() == 0 }
 
 pub fn Tally.new(day: Day, rule: Rule, scale: Nat) -> Tally {
   parties_admitted = List.filled(day.applications.by_size.size, Nat.zero())
   Tally { day, rule, scale, parties_admitted, people_over: Nat.zero() }
 }
 
+// The finished tally of a day on which every party gets in, whatever the order.
+pub fn Tally.of_everyone(day: Day, rule: Rule) -> Tally {
+  // They have to fit all together, and not just one by one.
+  proved require people_in(day.applications.by_size) <= day.quota
+
+  parties_admitted = day.applications.by_size.map(entry => natural(entry.count))
+  Tally { day, rule, scale: natural(1), parties_admitted, people_over: Nat.zero() }
+}
+
 // Counts the admission of one whole party, whose size is at `index` in the applications. `chance`
 // is how likely that is to happen with `places_left` free.
 pub fn Tally.admit(edit self, index: Size, places_left: Int, chance: Nat) {
+  require places_left <= @day.quota
+
   // No admission is ever counted that would break the cap.
   proved require index < @day.applications.by_size.size
     and places_left > 0
@@ -44,9 +62,21 @@ pub fn Tally.admit(edit self, index: Size, places_left: Int, chance: Nat) {
   }
 }
 
+// Whether the odds give nothing to a draw that the rule's cap forbids.
+pub spec fn respects_the_cap(day: Day, odds: Odds) -> Bool {
+  odds.chances.size == day.applications.by_size.size
+    and (if odds.rule.allowance() == 0 { odds.over.numerator.value() == 0 })
+    and every index, entry in day.applications.by_size {
+      if entry.size > day.quota + odds.rule.allowance() {
+        odds.chances[index].numerator.value() == 0
+      }
+    }
+}
+
 pub fn Tally.odds(self) -> Odds {
   claim result.rule == @rule
   claim result.chances.size == @day.applications.by_size.size
+  claim respects_the_cap(@day, result)
 
   var chances = List<Fraction>(), people = Nat.zero()
   for index, entry in @day.applications.by_size {

@@ -37,6 +37,8 @@ pub fn Rule.verdict(self, places_left: Int, size: PartySize) -> Verdict {
 }
 
 pub fn Rule.admits(self, places_left: Int, size: PartySize) -> Bool {
+  claim result == (places_left > 0 and size <= places_left + @allowance())
+
   @verdict(places_left, size) is :admit
 }
 

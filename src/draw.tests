@@ -1,5 +1,6 @@
 import ./fraction { Fraction }
-import ./models { day_of, draw_one_at_a_time, try_every_order }
+import ./models { day_of, draw_one_at_a_time, each_order, try_every_order }
+import ./rules { PartySize, people_admitted }
 
 type SmallSize = Int where 1 <= it <= 9
 type SmallQuota = Int where 1 <= it <= 24
@@ -58,6 +59,32 @@ test "long endings, and parties that never fit, match every order at each quota"
   expect_same_as_every_order(rule, each(1..=24), [1, 1, 1, 2, 2, 3, 5, 8])
 }
 
+type VeryFewParties = List<SmallSize> where 1 <= it.size <= 5
+type Allowance = Int where 0 <= it <= 6
+
+test "the chances admit as many people as the draw whose cap is proved" (
+  quota: SmallQuota,
+  sizes: VeryFewParties,
+  allowance: Allowance,
+) {
+  rule = each(Rule.stop, Rule.skip, Rule.overrun(allowance))
+  day = day_of(quota, sizes.map(size => "{size}=1").join(" "))
+  odds = odds_under(day, rule)
+
+  var parties = sizes.map(size => Int(size)), orders = List<List<PartySize>>()
+  each_order(edit parties, 0, order => orders.push(order.map(size => PartySize(size))))
+
+  // The people admitted, added up over all the orders.
+  var people = 0
+  for index, entry in day.applications.by_size {
+    chance = odds.chances[index]
+    wins = divide_exactly(chance.numerator.mul(natural(orders.size)), chance.denominator)
+    people += entry.size * entry.count * (wins.to_integer().to_int() else panic("it's small"))
+  }
+
+  claim people == orders.sum(order => people_admitted(rule, quota, order))
+}
+
 fn expect_same_as_one_at_a_time(rule: Rule, day: Day) {
   odds = odds_under(day, rule)
   totals = draw_one_at_a_time(rule, day.quota, day.applications.by_size)
@@ -77,7 +104,6 @@ fn expect_same_as_one_at_a_time(rule: Rule, day: Day) {
 type MediumSize = Int where 1 <= it <= 15
 type MediumCount = Int where 1 <= it <= 4
 type MediumQuota = Int where 1 <= it <= 50
-type Allowance = Int where 0 <= it <= 6
 
 test "a day of up to 16 parties matches drawing one at a time" (
   quota: MediumQuota,

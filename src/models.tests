@@ -31,7 +31,7 @@ fn hold_draw(rule: Rule, quota: Int, sizes: [Int], order: [Int], edit totals: To
   totals.over += max(people - quota, 0)
 }
 
-fn each_order(edit order: List<Int>, from: Int, visit: fn([Int])) {
+pub fn each_order(edit order: List<Int>, from: Int, visit: fn([Int])) {
   if from == order.size { visit(order) }
   for next in from..order.size {
     order.swap(from, next)

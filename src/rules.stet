@@ -42,8 +42,9 @@ pub fn Rule.admits(self, places_left: Int, size: PartySize) -> Bool {
   @verdict(places_left, size) is :admit
 }
 
-// How many people a rule admits when parties come up in this order.
-spec fn people_admitted(rule: Rule, places_left: Int, order: [PartySize]) -> Int {
+// How many people a rule admits when parties come up in this order. The program never follows a
+// single order, so a test in draw.tests checks that its odds are the average of this.
+pub spec fn people_admitted(rule: Rule, places_left: Int, order: [PartySize]) -> Int {
   size = order.first() else return 0
   match rule.verdict(places_left, size) {
     :admit => size + people_admitted(rule, places_left - size, order[1..])

@@ -13,7 +13,7 @@ import sorted { SortedMap }
 import ./applications { Entry }
 import ./fraction { divide_exactly, natural }
 import ./groups { ByShape, Groups, binomials }
-import ./odds { Day, Odds, Tally, respects_the_cap }
+import ./odds { Day, Odds, Tally, accounts_for_every_place, is_within_bounds, respects_the_cap }
 import ./rules { Rule }
 
 // A point in an ending. Every step leads to one that's earlier in the order of these fields, so
@@ -35,6 +35,14 @@ pub fn odds_under(day: Day, rule: Rule) -> Odds {
   claim result.rule == rule
   claim result.chances.size == day.applications.by_size.size
   claim respects_the_cap(day, result)
+  claim is_within_bounds(result)
+  claim accounts_for_every_place(day, result)
+
+  // If there's room for everyone, everyone gets in.
+  claim if day.applications.people <= day.quota {
+    result.over.numerator.value() == 0
+      and every chance in result.chances { chance.numerator.value() == chance.denominator.value() }
+  }
 
   // With no limit to cut them short, there'd be a great many openings, and they all end alike.
   if day.applications.people <= day.quota { return Tally.of_everyone(day, rule).odds() }

@@ -73,17 +73,56 @@ pub spec fn respects_the_cap(day: Day, odds: Odds) -> Bool {
     }
 }
 
+// Whether no chance or usage is above 1, and the people over are within the rule's allowance.
+pub spec fn is_within_bounds(odds: Odds) -> Bool {
+  (every chance in odds.chances { chance.numerator.value() <= chance.denominator.value() })
+    and odds.usage.numerator.value() <= odds.usage.denominator.value()
+    and odds.over.numerator.value() <= odds.rule.allowance() * odds.over.denominator.value()
+}
+
+// Whether the people admitted, plus the unused places, less the people over, make the quota, and
+// the usage is the share that isn't unused. The denominators are given, so that the numerators add.
+pub spec fn accounts_for_every_place(day: Day, odds: Odds) -> Bool {
+  by_size = day.applications.by_size
+  if odds.chances.size != by_size.size { return false }
+
+  scale = odds.unused.denominator.value()
+  admitted =
+    range_list(0, by_size.size).sum(i => odds.chances[i].numerator.value() * by_size[i].size)
+  (every i, entry in by_size { odds.chances[i].denominator.value() == scale * entry.count })
+    and odds.over.denominator.value() == scale
+    and odds.usage.denominator.value() == scale * day.quota
+    and admitted + odds.unused.numerator.value() - odds.over.numerator.value() == scale * day.quota
+    and odds.usage.numerator.value() + odds.unused.numerator.value() == scale * day.quota
+}
+
+// The chances that were counted aren't proved to be right, so this panics rather than give odds
+// that are impossible.
 pub fn Tally.odds(self) -> Odds {
   claim result.rule == @rule
   claim result.chances.size == @day.applications.by_size.size
   claim respects_the_cap(@day, result)
+  claim is_within_bounds(result)
+  claim accounts_for_every_place(@day, result)
+  claim result.over.numerator == @people_over and result.unused.denominator == @scale
+  claim every index, chance in result.chances { chance.numerator == @parties_admitted[index] }
 
   var chances = List<Fraction>(), people = Nat.zero()
   for index, entry in @day.applications.by_size {
+    invariant chances.size == index
+    invariant people.value() == range_list(0, index)
+      .sum(i => chances[i].numerator.value() * @day.applications.by_size[i].size)
+
     // Parties of one size are interchangeable, so they share that size's admissions equally.
     admitted = @parties_admitted[index]
-    chances.push(Fraction { numerator: admitted, denominator: @scale.mul(natural(entry.count)) })
+    applied = @scale.mul(natural(entry.count))
+    if admitted.compare(applied) > 0 { panic("no party is admitted twice") }
+    chances.push(Fraction { numerator: admitted, denominator: applied })
     people = people.add(admitted.mul(natural(entry.size)))
+  }
+
+  if @people_over.compare(@scale.mul(natural(@rule.allowance()))) > 0 {
+    panic("the people over are within the allowance")
   }
 
   places = @scale.mul(natural(@day.quota))

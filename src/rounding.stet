@@ -12,15 +12,47 @@ fn nearest(value: Fraction, parts: Int) -> Integer {
     value.denominator.value(),
     :half_up,
   )
+  claim result.value() == rounded(value, parts)
 
   scaled = value.numerator.mul(natural(parts)).to_integer()
   scaled.div_rounded(value.denominator.to_integer(), :half_up)
     else panic("a denominator isn't zero")
 }
 
+// The whole number of parts that's nearest to the value, with a half rounded up.
+spec fn rounded(value: Fraction, parts: Int) -> Int {
+  (2 * parts * value.numerator.value() + value.denominator.value())
+    / (2 * value.denominator.value())
+}
+
+spec fn is_below(share: Fraction, hundredths_of_percent: Int) -> Bool {
+  share.numerator.value() * 10_000 < hundredths_of_percent * share.denominator.value()
+}
+
 // Writes a share from 0 to 1 as a percentage. If the share falls short of `goal`, it's never shown
 // as reaching it.
 pub fn percent_text(share: Fraction, goal: Percent = 0) -> Text {
+  spec figure = fixed_point_text(rounded(share, 10_000), 2)
+
+  // It's the nearest figure, or else a bound that's true and within half a step of the share.
+  claim result == figure + "%"
+    or (result == "<0.01%" and share.numerator.value() > 0 and rounded(share, 10_000) == 0)
+    or (result == ">99.99%" and is_below(share, 10_000) and rounded(share, 10_000) == 10_000)
+    or (result == "<" + figure + "%"
+      and is_below(share, goal.units)
+      and rounded(share, 10_000) == goal.units)
+
+  // A share looks impossible or certain only if it is, and then it always does.
+  claim (result == "0.00%") == (share.numerator.value() == 0)
+  claim if share.numerator.value() <= share.denominator.value() {
+    (result == "100.00%") == (share.numerator.value() == share.denominator.value())
+  }
+
+  // A plain figure reaches the goal just when the share does.
+  claim if result == figure + "%" {
+    (rounded(share, 10_000) < goal.units) == is_below(share, goal.units)
+  }
+
   percent = Percent.units(nearest(share, 10_000).to_int() else panic("a share is at most 1"))
   if percent == 0 and not share.numerator.is_zero() { return "<0.01%" }
   if percent == goal and share.is_less(Fraction(goal.units, 10_000)) { return "<{goal}%" }
@@ -30,30 +62,16 @@ pub fn percent_text(share: Fraction, goal: Percent = 0) -> Text {
 
 // Writes an expected number of people or places, to two decimal places.
 pub fn amount_text(amount: Fraction) -> Text {
-  hundredths = nearest(amount, 100)
-  if hundredths.is_zero() and not amount.numerator.is_zero() { return "<0.01" }
-  digits = "{hundredths}".pad_start(3, '0')
-  "{digits[..digits.size - 2]}.{digits[digits.size - 2..]}"
-}
+  claim result
+    == if amount.numerator.value() > 0 and rounded(amount, 100) == 0 {
+      "<0.01".bytes
+    } else {
+      fixed_point_text(rounded(amount, 100), 2)
+    }
 
-test "values are rounded to the nearest hundredth, and a half goes up" {
-  expect percent_text(Fraction(1, 3)) == "33.33%"
-  expect percent_text(Fraction(1, 32)) == "3.13%"
-  expect amount_text(Fraction(2, 3)) == "0.67"
-  expect amount_text(Fraction(Int.max_value(), 1)) == "9223372036854775807.00"
-}
+  claim (result == "0.00") == (amount.numerator.value() == 0)
 
-test "only exact values look impossible or certain" {
-  expect percent_text(Fraction(0, 5)) == "0.00%"
-  expect percent_text(Fraction(1, 20_001)) == "<0.01%"
-  expect percent_text(Fraction(19_999, 20_000)) == ">99.99%"
-  expect percent_text(Fraction(5, 5)) == "100.00%"
-  expect amount_text(Fraction(0, 5)) == "0.00"
-  expect amount_text(Fraction(1, 201)) == "<0.01"
-}
-
-test "a share just short of its goal doesn't seem to reach it" {
-  expect percent_text(Fraction(89_999, 100_000), goal: 90) == "<90.00%"
-  expect percent_text(Fraction(9, 10), goal: 90) == "90.00%"
-  expect percent_text(Fraction(90_001, 100_000), goal: 90) == "90.00%"
+  hundredths = nearest(amount, 100).to_i128() else panic("a number of people fits in an Int")
+  if hundredths == 0 and not amount.numerator.is_zero() { return "<0.01" }
+  "{Int(hundredths / 100)}.{Int(hundredths % 100).zero_pad(2)}"
 }

@@ -1,5 +1,6 @@
 // These tests run the real main on a simulated machine.
 import server/scenarios { CommandResult, run_command }
+import ./report_model { SmallDay, two_places }
 
 fn with_tool(scene: fn()) { scenarios.run(main, autostart: false, scene) }
 
@@ -46,6 +47,41 @@ test "the whole report, however the applications are ordered or split" with scen
   })
 }
 
+type SmallSize = Int where 1 <= it <= 9
+type SmallQuota = Int where 1 <= it <= 16
+type SmallOverrun = Int where 0 <= it <= 4
+type FewParties = List<SmallSize> where 1 <= it.size <= 5
+type Hundredths = Int where 0 <= it <= 10_000
+
+fn expect_models_report(day: SmallDay, target: Int) {
+  entries = day.parties.map(size => "{size}=1").join(" ")
+  expect run_command("-q {day.quota} -o {day.overrun} -t {two_places(target)} {entries}")
+    == CommandResult { stdout: day.report(target) }
+}
+
+test "the whole report is the model's, at any target and near one of its own figures" (
+  quota: SmallQuota,
+  overrun: SmallOverrun,
+  parties: FewParties,
+  target: Hundredths,
+  pick: u8,
+) with scenarios {
+  day = SmallDay { quota, overrun, parties: parties.map(size => Int(size)) }
+  figures = day.percentages()
+  figure = figures[pick % figures.size]
+  with_tool(() => {
+    expect_models_report(day, target)
+    expect_models_report(day, figure)
+    expect_models_report(day, min(figure + 1, 10_000))
+  })
+}
+
+// The quotas pass each size, with and without the overrun, and end with room for everyone.
+test "the whole report is the model's, with each of its figures as the target" with scenarios {
+  day = SmallDay { quota: each(1..=12), overrun: 1, parties: [2, 2, 3, 5] }
+  with_tool(() => for target in Set.of(day.percentages()) { expect_models_report(day, target) })
+}
+
 // Stopping fills exactly 75% of the places, and skipping fills 11/12, which is under 91.67%.
 test "the target decides which rule is recommended" with scenarios {
   with_tool(() => {
@@ -77,6 +113,31 @@ test "long fractions are printed on request, one to a line" with scenarios {
     )
     expect_line("{day} --exact", "Expected unused places, stop: 1/1000000000000000001")
     expect run_command("--quota 4 --exact 2=2 3=1") == CommandResult { stdout: small_day }
+  })
+}
+
+// The size has one more digit on the second day, and nothing else in the table changes.
+test "the exact table is printed if it's 80 columns wide, and not if it's 81" with scenarios {
+  with_tool(() => {
+    fitting = run_command("-q 1000 1000=10000000000").stdout
+    expect fitting.lines().any(line => line.starts_with("Exact values") and line.size == 80)
+    expect not fitting.contains("--exact")
+
+    too_wide = run_command("-q 10000 10000=10000000000").stdout
+    expect too_wide.contains("Add --exact") and not too_wide.contains("Exact values")
+  })
+}
+
+// One party in 100,001 gets the only place. Under stop, the party of 2 may come first and waste it.
+test "the report doesn't round a figure to certain or impossible" with scenarios {
+  with_tool(() => {
+    day = "-q 1 -o 0 1=100000 2=1"
+    expect_line(day, "Party of 1 (100000 applied) <0.01% <0.01% <0.01%")
+    expect_line(day, "Gap between sizes <0.01% <0.01% <0.01%")
+    expect_line(day, "Expected unused places 0.00 <0.01 0.00")
+    expect_line(day, "Expected usage 100.00% >99.99% 100.00%")
+    expect_line("{day} -t 100", "Expected usage 100.00% <100.00% 100.00%")
+    expect_line("{day} -t 100", "Meets the target yes no yes")
   })
 }
 

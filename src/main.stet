@@ -1,6 +1,6 @@
 import cli
 import io
-import ./applications { Applications, Entry }
+import ./applications { Applications, Entry, people_in }
 import ./draw { odds_under }
 import ./odds { Day, Quota }
 import ./recommend { Target }
@@ -27,6 +27,22 @@ Options is cli.Cli {
 }
 
 fn main() -> u8 {
+  // It never exits with 0 after failing to write the report.
+  claim if io.with_stdout failed _ { result == 1 }
+
+  // The report is of all three rules, for the day and the target that the ranger gave.
+  claim before report(day, compared, target, _) {
+    any cli.read<Options>(_, _, _, _, _) returned options {
+      day.quota == options.quota
+        and people_in(day.applications.by_size) == people_in(options.entries)
+        and target == options.target
+        and compared.size == 3
+        and compared[0].rule is :skip
+        and compared[1].rule is :stop
+        and compared[2].rule == :overrun(options.overrun)
+    }
+  }
+
   options = cli.read<Options>("permit-odds") catch e { return cli.report(e) }
   applications = Applications(options.entries) catch problem {
     return cli.report(cli.invalid("permit-odds", problem.message))

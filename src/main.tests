@@ -1,4 +1,5 @@
 // These tests run the real main on a simulated machine.
+import system { FakeEnv, FakeLog, FakeStdout }
 import server/scenarios { CommandResult, run_command }
 import ./report_model { SmallDay, two_places }
 
@@ -174,4 +175,13 @@ test "a mistake is explained, and exits with 2" with scenarios {
       "SIZE=COUNT must be two whole numbers, such as 4=12, with a size of at least 1",
     )
   })
+}
+
+test "a report that can't be written is explained, and exits with 1"
+    with Env = FakeEnv { arguments: ["-q", "4", "2=2"] },
+      Stdout, Console = FakeStdout { lost: true },
+      Log = FakeLog.new() {
+  expect main() == 1
+  expect Log.lines
+    == [`permit-odds: the output is incomplete: "standard output": the system reported an error`]
 }

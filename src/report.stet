@@ -105,6 +105,9 @@ fn exact_values(day: Day, compared: [Odds], shows_long_fractions: Bool) -> Text 
 
 // A size that can't get in has a chance of 0, so the gap then says little about the other sizes.
 fn warnings(day: Day, compared: [Odds]) -> Text {
+  // There's no warning if every party fits in the quota by itself.
+  claim if every entry in day.applications.by_size { entry.size <= day.quota } { result == "" }
+
   var text = ""
   for entry in day.applications.by_size {
     barring = compared.map(odds => odds.rule).filter(rule => not rule.admits(day.quota, entry.size))
@@ -130,6 +133,9 @@ fn recommendation(compared: [Odds], target: Target) -> Text {
 }
 
 pub fn report(day: Day, compared: [Odds], target: Target, shows_long_fractions: Bool) -> Text {
+  // Every rule is judged by the ranger's target, wherever the report judges one.
+  claim before meets(_, judged_by) { judged_by == target }
+
   parties = day.applications.parties().with_noun("party", "parties")
   people = day.applications.people.with_noun("person", "people")
   places = day.quota.with_noun("place", "places")

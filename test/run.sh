@@ -12,5 +12,11 @@ test "$code" = 2
 test ! -s out
 grep -q 'must be at least 1' err
 
+# Standard output is closed.
+code=0
+"$PROGRAM" --quota 4 2=2 >&- 2> err || code=$?
+test "$code" = 1
+grep -q '^permit-odds: the output is incomplete' err
+
 "$PROGRAM" --help > out
 grep -q 'SIZE=COUNT' out

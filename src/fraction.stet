@@ -22,6 +22,10 @@ pub spec fn at_most(a: Fraction, b: Fraction) -> Bool {
   a.numerator.value() * b.denominator.value() <= b.numerator.value() * a.denominator.value()
 }
 
+pub proof fn at_most_is_transitive(a: Fraction, b: Fraction, c: Fraction) {
+  claim if at_most(a, b) and at_most(b, c) { at_most(a, c) }
+}
+
 // Whether `difference` is `high` minus `low`.
 pub spec fn is_difference(difference: Fraction, high: Fraction, low: Fraction) -> Bool {
   difference.denominator.value() == high.denominator.value() * low.denominator.value()

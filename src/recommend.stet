@@ -1,5 +1,5 @@
 // Chooses among the rules. Everything here is compared exactly.
-import ./fraction { Fraction, at_most, is_difference }
+import ./fraction { Fraction, at_most, at_most_is_transitive, is_difference }
 import ./odds { Odds }
 
 pub type Percent = Decimal(2)
@@ -50,13 +50,41 @@ pub fn meets(odds: Odds, target: Target) -> Bool {
   not odds.usage.is_less(Fraction(target.units, 10_000))
 }
 
-// Between equal gaps, the lower cap is better for the trail, and then the fuller quota for
-// visitors.
-fn is_better(odds: Odds, other: Odds) -> Bool {
-  claim if result { at_most(gap(odds), gap(other)) } else { at_most(gap(other), gap(odds)) }
+// The smaller gap is better. Between equal gaps, the lower cap is better for the trail, and then
+// the fuller quota for visitors.
+spec fn is_as_good(odds: Odds, own_gap: Fraction, other: Odds, other_gap: Fraction) -> Bool {
+  opaque
 
-  own_gap = gap(odds)
-  other_gap = gap(other)
+  claim if result { at_most(own_gap, other_gap) }
+
+  if not at_most(own_gap, other_gap) { return false }
+  if not at_most(other_gap, own_gap) { return true }
+  odds.rule.allowance() < other.rule.allowance()
+    or (odds.rule.allowance() == other.rule.allowance() and at_most(other.usage, odds.usage))
+}
+
+proof fn as_good_is_transitive(
+  a: Odds,
+  a_gap: Fraction,
+  b: Odds,
+  b_gap: Fraction,
+  c: Odds,
+  c_gap: Fraction,
+) {
+  claim if is_as_good(a, a_gap, b, b_gap) and is_as_good(b, b_gap, c, c_gap) {
+    is_as_good(a, a_gap, c, c_gap)
+  }
+
+  at_most_is_transitive(a_gap, b_gap, c_gap)
+  at_most_is_transitive(b_gap, c_gap, a_gap)
+  at_most_is_transitive(c_gap, a_gap, b_gap)
+  at_most_is_transitive(c.usage, b.usage, a.usage)
+}
+
+fn is_better(odds: Odds, own_gap: Fraction, other: Odds, other_gap: Fraction) -> Bool {
+  claim result == not is_as_good(other, other_gap, odds, own_gap)
+  claim if result { is_as_good(odds, own_gap, other, other_gap) }
+
   if own_gap.is_less(other_gap) { return true }
   if other_gap.is_less(own_gap) { return false }
   if odds.rule.allowance() != other.rule.allowance() {
@@ -79,11 +107,23 @@ pub fn recommend(candidates: [Odds], target: Target) -> Size? {
     }
   }
 
+  // No rule that meets the target would beat it on a tie.
+  claim if result is some(chosen) {
+    every odds in candidates {
+      if meets(odds, target) {
+        is_as_good(candidates[chosen], gap(candidates[chosen]), odds, gap(odds))
+      }
+    }
+  }
+
+  gaps = candidates.map(gap)
   var best: Size? = none
   for at, odds in candidates {
     invariant if best is some(chosen) {
       chosen < at and meets(candidates[chosen], target) and every i in 0..at {
-        if meets(candidates[i], target) { at_most(gap(candidates[chosen]), gap(candidates[i])) }
+        if meets(candidates[i], target) {
+          is_as_good(candidates[chosen], gaps[chosen], candidates[i], gaps[i])
+        }
       }
     } else {
       every i in 0..at { not meets(candidates[i], target) }
@@ -91,9 +131,18 @@ pub fn recommend(candidates: [Odds], target: Target) -> Size? {
 
     if not meets(odds, target) { continue }
     if best is some(chosen) {
-      if not is_better(odds, candidates[chosen]) { continue }
+      if not is_better(odds, gaps[at], candidates[chosen], gaps[chosen]) { continue }
       prove every i in 0..at {
-        if meets(candidates[i], target) { at_most(gap(odds), gap(candidates[i])) }
+        if meets(candidates[i], target) { is_as_good(odds, gaps[at], candidates[i], gaps[i]) }
+      } by {
+        as_good_is_transitive(
+          odds,
+          gaps[at],
+          candidates[chosen],
+          gaps[chosen],
+          candidates[i],
+          gaps[i],
+        )
       }
     }
 

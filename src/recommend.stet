@@ -75,6 +75,8 @@ proof fn as_good_is_transitive(
     is_as_good(a, a_gap, c, c_gap)
   }
 
+  // The gaps are in order. If the outer two tie, then all three do, and the tie-breaks are in
+  // order.
   at_most_is_transitive(a_gap, b_gap, c_gap)
   at_most_is_transitive(b_gap, c_gap, a_gap)
   at_most_is_transitive(c_gap, a_gap, b_gap)

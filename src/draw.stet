@@ -8,11 +8,15 @@
 // the opening now matters, but that's left undecided for as long as possible. A size is *closed*
 // once it no longer fits, and only then do we split by how many of that size the opening had. Draws
 // that differ only in closed sizes go on alike, so they're followed together.
+//
+// A large party makes the endings long, and then it can be quicker to follow the whole draw as
+// mixes.stet does.
 import big { Nat }
 import sorted { SortedMap }
 import ./applications { Entry }
 import ./fraction { divide_exactly, natural }
 import ./groups { ByShape, Groups, binomials }
+import ./mixes { estimate_mixes, follow_mixes }
 import ./odds { Day, Odds, Tally, accounts_for_every_place, is_within_bounds, respects_the_cap }
 import ./rules { Rule }
 
@@ -31,7 +35,11 @@ Ending is Ordered
 // the opening's unseen parties.
 type Endings = SortedMap<Ending, ByShape>
 
-pub fn odds_under(day: Day, rule: Rule) -> Odds {
+// The two ways to follow a draw, which give the same odds.
+pub type Method = shapes | mixes
+
+// Uses the quicker method unless one is given. The stop rule has no endings, so it uses shapes.
+pub fn odds_under(day: Day, rule: Rule, method: Method? = none) -> Odds {
   claim result.rule == rule
   claim result.chances.size == day.applications.by_size.size
   claim respects_the_cap(day, result)
@@ -58,18 +66,38 @@ pub fn odds_under(day: Day, rule: Rule) -> Odds {
   for index, entry in entries { groups.push(groups[index].including(entry)) }
 
   var tally = Tally(day, rule, common_denominator(entries, groups))
+  chosen = method else quicker_method(day, rule, entries, groups[entries.size])
+  if chosen is :mixes and rule is not :stop {
+    follow_mixes(edit tally)
+  } else {
+    follow_shapes(edit tally, entries, groups)
+  }
+
+  tally.odds()
+}
+
+// An ending begins with too few places for the largest party, and works through every shape of
+// opening for each mix that fills them.
+fn quicker_method(day: Day, rule: Rule, entries: [Entry], openings: Groups) -> Method {
+  largest = entries.last() else return :shapes
+  shapes = F64(openings.counts.rows.sum(row => row.size))
+  endings = estimate_mixes(entries, rule, largest.size - 1 - rule.allowance())
+  if estimate_mixes(entries, rule, day.quota) < shapes * endings { :mixes } else { :shapes }
+}
+
+fn follow_shapes(edit tally: Tally, entries: [Entry], groups: [Groups]) {
+  claim tally.rule == old tally.rule and tally.day == old tally.day
+
   var endings = Endings.new()
   follow_openings(edit tally, entries, groups[entries.size], edit endings)
   while endings.pop_last() is some(next) {
-    largest = by_size[next.key.open_sizes - 1].size
-    if rule.admits(next.key.places_left, largest) {
+    largest = tally.day.applications.by_size[next.key.open_sizes - 1].size
+    if tally.rule.admits(next.key.places_left, largest) {
       draw_next(edit tally, next.key, next.value, groups[next.key.open_sizes], edit endings)
     } else {
       close_size(largest, next.key, next.value, groups[next.key.open_sizes - 1], edit endings)
     }
   }
-
-  tally.odds()
 }
 
 // Each party is drawn from fewer parties than the one before. So the product of every number of

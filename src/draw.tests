@@ -67,7 +67,18 @@ test "long endings, and parties that never fit, match every order at each quota"
 }
 
 type VeryFewParties = List<SmallSize> where 1 <= it.size <= 5
-type Allowance = Int where 0 <= it <= 6
+type Allowance = Int where 0 <= it <= 15
+type Scale = Int where 1 <= it <= 1_000_000_000_000
+
+test "large parties and overruns match every order" (
+  quota: SmallQuota,
+  sizes: VeryFewParties,
+  allowance: Allowance,
+  scale: Scale,
+) {
+  rule = each(Rule.stop, Rule.skip, Rule.overrun(allowance * scale))
+  expect_same_as_every_order(rule, quota * scale, sizes.map(size => size * scale))
+}
 
 test "the chances admit as many people as the draw whose cap is proved" (
   quota: SmallQuota,

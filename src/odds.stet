@@ -55,6 +55,16 @@ pub fn Tally.admit(edit self, index: Size, places_left: Int, chance: Nat) {
     and places_left > 0
     and @day.applications.by_size[index].size <= places_left + @rule.allowance()
 
+  // It counts for its own size alone, and all of it that doesn't fit in the quota counts as over.
+  claim every at, admitted in @parties_admitted {
+    admitted.value()
+      == (old @parties_admitted)[at].value() + (if at == index { chance.value() } else { 0 })
+  }
+
+  claim @people_over.value()
+    == (old @people_over).value()
+      + chance.value() * max(@day.applications.by_size[index].size - places_left, 0)
+
   @parties_admitted[index] = @parties_admitted[index].add(chance)
   size = @day.applications.by_size[index].size
   if size > places_left {

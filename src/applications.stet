@@ -30,7 +30,7 @@ pub type Applications { pub readonly by_size: List<Entry>, pub readonly people: 
 
 pub spec fn people_in(entries: [Entry]) -> Int { entries.sum(entry => entry.size * entry.count) }
 
-spec fn parties_of_size(entries: [Entry], size: Int) -> Int {
+pub spec fn parties_of_size(entries: [Entry], size: Int) -> Int {
   entries.sum(entry => if entry.size == size { entry.count } else { 0 })
 }
 

@@ -1,6 +1,6 @@
 import cli
 import io
-import ./applications { Applications, Entry, people_in }
+import ./applications { Applications, Entry, parties_of_size }
 import ./draw { odds_under }
 import ./odds { Day, Quota }
 import ./recommend { Target }
@@ -30,16 +30,24 @@ fn main() -> u8 {
   // It never exits with 0 after failing to write the report.
   claim if io.with_stdout failed _ { result == 1 }
 
+  // For any valid day, it prints all of the report and nothing else, unless the write fails.
+  claim Applications.new never returned _
+    or io.with_stdout failed _
+    or (result == 0 and any report(_, _, _, _) returned text { io.printed() == text.bytes })
+
   // The report is of all three rules, for the day and the target that the ranger gave.
-  claim before report(day, compared, target, _) {
+  claim before report(day, compared, target, exact) {
     any cli.read<Options>(_, _, _, _, _) returned options {
       day.quota == options.quota
-        and people_in(day.applications.by_size) == people_in(options.entries)
+        and (every size: Int {
+          parties_of_size(day.applications.by_size, size) == parties_of_size(options.entries, size)
+        })
         and target == options.target
+        and exact == options.exact
         and compared.size == 3
-        and compared[0].rule is :skip
-        and compared[1].rule is :stop
-        and compared[2].rule == :overrun(options.overrun)
+        and compared[0] == odds_under(day, :skip)
+        and compared[1] == odds_under(day, :stop)
+        and compared[2] == odds_under(day, :overrun(options.overrun))
     }
   }
 

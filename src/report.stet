@@ -105,8 +105,10 @@ fn exact_values(day: Day, compared: [Odds], shows_long_fractions: Bool) -> Text 
 
 // A size that can't get in has a chance of 0, so the gap then says little about the other sizes.
 fn warnings(day: Day, compared: [Odds]) -> Text {
-  // There's no warning if every party fits in the quota by itself.
-  claim if every entry in day.applications.by_size { entry.size <= day.quota } { result == "" }
+  // There's a warning just when some party is larger than some rule's cap.
+  claim (result == "") == every entry in day.applications.by_size {
+    every odds in compared { entry.size <= day.quota + odds.rule.allowance() }
+  }
 
   var text = ""
   for entry in day.applications.by_size {
@@ -126,15 +128,27 @@ fn warnings(day: Day, compared: [Odds]) -> Text {
   text
 }
 
+const line_recommending_none = "Recommended: none. No rule meets the usage target.\n"
+
+fn line_recommending(rule: Rule) -> Text {
+  "Recommended: {rule_name(rule)}. No rule that meets the target has a smaller gap.\n"
+}
+
 fn recommendation(compared: [Odds], target: Target) -> Text {
-  chosen =
-    recommend(compared, target) else return "Recommended: none. No rule meets the usage target.\n"
-  "Recommended: {rule_name(compared[chosen].rule)}. No rule that meets the target has a smaller gap.\n"
+  chosen = recommend(compared, target) else return line_recommending_none
+  line_recommending(compared[chosen].rule)
 }
 
 pub fn report(day: Day, compared: [Odds], target: Target, shows_long_fractions: Bool) -> Text {
   // Every rule is judged by the ranger's target, wherever the report judges one.
   claim before meets(_, judged_by) { judged_by == target }
+
+  // The last line names the rule that was chosen.
+  claim if recommend(compared, target) is some(chosen) {
+    result.ends_with(line_recommending(compared[chosen].rule))
+  } else {
+    result.ends_with(line_recommending_none)
+  }
 
   parties = day.applications.parties().with_noun("party", "parties")
   people = day.applications.people.with_noun("person", "people")

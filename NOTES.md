@@ -4,8 +4,9 @@
 - **What happens under the overrun rule when a party is too large even for the overrun?** Here it's skipped and the draw goes on, so an overrun of 0 is the skip rule.
 - **May an overrun begin when the quota is exactly full?** Here it may not. The overrun only lets a party finish off the last places, so at most one party a day goes over.
 - **What does the usage target measure?** Here it's the share of the quota's places that are filled, on average over all draws. People over the quota don't count toward it.
-- **Does a size that can never fit count in the gap?** Here it does, with a chance of 0. The gap is then just the best chance, which favors the rule that admits the fewest, so the report warns of such a size.
+- **Does a size that can never fit count in the gap?** Here it does, with a chance of 0. The gap is then just the best chance, which favors the rule that admits the fewest, so the report warns of such a size. One such application can change the advice: `-q 10 -t 50 1=5 2=5 4=3` recommends the overrun, and adding `20=1` makes it stop, under which every size that fits does worse. The alternatives are to leave the size out of the gap, or to refuse it.
 - **Should a fraction with hundreds of digits be printed unasked?** Here it isn't. Exact fractions are printed when their table fits in 80 columns, and otherwise with `--exact`.
+- **How large a day has to be answered?** Here none is refused, so one beyond the table in README.md runs silently for as long as it takes, or until memory runs out. The alternatives are to refuse it, or to offer an estimate.
 
 ## Rules that must always hold
 1. A party is admitted whole or left out.
@@ -21,5 +22,6 @@
 - Between rules with equal gaps, the lower cap wins, then the higher usage, and then the first of skip, stop and overrun.
 - If no rule meets the target, none is recommended, and the exit code is still 0.
 - Entries for the same size are added up. A size with a count of 0 is left out of the report and the gap. A day with no parties is refused.
+- If an option is given twice, the last value counts.
 - The quota, the overrun and the total number of people each have to fit in a signed 64-bit number. There's no other limit.
 - Figures are rounded to two decimal places, halves up. Where that would mislead, they're shown as `<0.01%`, `>99.99%` or `<0.01`, and a usage just short of a 90% target as `<90.00%`.

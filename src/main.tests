@@ -348,6 +348,44 @@ test "with no size left to count, every gap is 0, and the tie goes to skip" with
   expect_report("-q 3 -o 1 -t 0 5=2 9=1", expected)
 }
 
+// The report's lines without their padding, less the first line and those about a size above `cap`.
+fn lines_up_to(cap: Int, arguments: Str) -> List<Text> {
+  outcome = run_command(arguments)
+  expect outcome.exit_code == 0
+
+  var lines = List<Text>()
+  for line in outcome.stdout.lines()[1..] {
+    words = line.words().list()
+    size = match words {
+      ["Party", "of", number, ..] | ["Warning:", "a", "party", "of", number, ..] => number.to_int()
+      else => none
+    }
+
+    if size is some(people) and people > cap { continue }
+    lines.push(words.join(" "))
+  }
+
+  lines
+}
+
+type Excess = Int where 1 <= it <= 30
+type OversizedCount = Int where 1 <= it <= 1000
+type Oversized = List<(Excess, OversizedCount)> where 1 <= it.size <= 3
+
+test "adding parties that no rule can admit changes no other figure, and not the advice" (
+  quota: SmallQuota,
+  overrun: SmallOverrun,
+  parties: FewParties,
+  target: Hundredths,
+  oversized: Oversized,
+) with scenarios {
+  cap = quota + overrun
+  entries = parties.map(size => "{size}=1").join(" ")
+  day = "-q {quota} -o {overrun} -t {two_places(target)} {entries}"
+  added = oversized.map(((excess, count)) => "{cap + excess}={count}").join(" ")
+  with_tool(() => expect lines_up_to(cap, "{day} {added}") == lines_up_to(cap, day))
+}
+
 test "the cap is right even if it's too large for an Int" with scenarios {
   most = Int.max_value()
   with_tool(

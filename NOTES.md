@@ -4,7 +4,6 @@
 - **What happens under the overrun rule when a party is too large even for the overrun?** Here it's skipped and the draw goes on, so an overrun of 0 is the skip rule.
 - **May an overrun begin when the quota is exactly full?** Here it may not. The overrun only lets a party finish off the last places, so at most one party a day goes over.
 - **What does the usage target measure?** Here it's the share of the quota's places that are filled, on average over all draws. People over the quota don't count toward it.
-- **Does a size that can never fit count in the gap?** Here it does, with a chance of 0. The gap is then just the best chance, which favors the rule that admits the fewest, so the report warns of such a size. One such application can change the advice: `-q 10 -t 50 1=5 2=5 4=3` recommends the overrun, and adding `20=1` makes it stop, under which every size that fits does worse. The alternatives are to leave the size out of the gap, or to refuse it.
 - **Should a fraction with hundreds of digits be printed unasked?** Here it isn't. Exact fractions are printed when their table fits in 80 columns, and otherwise with `--exact`.
 - **How large a day has to be answered?** Here none is refused, so one beyond the table in README.md runs silently for as long as it takes, or until memory runs out. The alternatives are to refuse it, or to offer an estimate.
 
@@ -13,12 +12,15 @@
 2. No rule lets in more people than its stated cap.
 3. The chances and the unused places are exact: they're what you'd get by trying every order of the draw.
 4. Parties of equal size have equal chances.
-5. The recommended rule meets the usage target, and no rule that meets it has a smaller gap. If any rule meets the target, one is recommended.
+5. The recommended rule meets the usage target, and no rule that meets it has a smaller gap between the sizes that some rule can admit. If any rule meets the target, one is recommended.
 6. Rounding never decides anything, and never makes a chance look certain or impossible when it isn't.
+7. Adding parties that no rule can admit changes no other size's chance, no gap, no unused places, people over or usage, and not the recommendation.
 
 ## Other rules
 - The quota counts people, and each party is one ticket in the draw, whatever its size.
-- Under the stop rule, a party that's larger than the whole quota still ends the draw when it's drawn.
+- Under the stop rule, a party of exactly the quota, or smaller, ends the draw when it doesn't fit the places left. A larger one was set aside, and doesn't.
+- A size that no rule can admit keeps its row in both tables, and counts in the first line's parties and people.
+- If one size or none is left to count, every gap is 0, and the tie is broken as usual.
 - Between rules with equal gaps, the lower cap wins, then the higher usage, and then the first of skip, stop and overrun.
 - If no rule meets the target, none is recommended, and the exit code is still 0.
 - Entries for the same size are added up. A size with a count of 0 is left out of the report and the gap. A day with no parties is refused.

@@ -73,4 +73,13 @@ pub fn Applications.new(entries: [Entry]) -> Applications {
   Applications { by_size, people }
 }
 
+// Keeps this many sizes, from the smallest up.
+pub fn Applications.smallest(self, sizes: Size) -> Applications {
+  proved require 1 <= sizes <= @by_size.size
+  claim result.by_size == @by_size[..sizes]
+
+  by_size = copy @by_size[..sizes]
+  Applications { by_size, people: by_size.sum(entry => entry.size * entry.count) }
+}
+
 pub fn Applications.parties(self) -> Int { @by_size.sum(entry => entry.count) }

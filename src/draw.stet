@@ -13,7 +13,7 @@
 // mixes.stet does.
 import big { Nat }
 import sorted { SortedMap }
-import ./applications { Entry }
+import ./applications { Entry, people_in }
 import ./fraction { divide_exactly, natural }
 import ./groups { ByShape, Groups, binomials }
 import ./mixes { estimate_mixes, follow_mixes }
@@ -44,24 +44,48 @@ pub fn odds_under(day: Day, rule: Rule, method: Method? = none) -> Odds {
   claim result.chances.size == day.applications.by_size.size
   claim respects_the_cap(day, result)
   claim is_within_bounds(result)
-  claim accounts_for_every_place(day, result)
+  claim accounts_for_every_place(day.quota, day.applications.by_size, result)
 
   // If there's room for everyone, everyone gets in.
-  claim if day.applications.people <= day.quota {
-    result.over.numerator.value() == 0
-      and every chance in result.chances { chance.numerator.value() == chance.denominator.value() }
+  claim if day.applications.people <= day.quota { admits_everyone(result, result.chances.size) }
+
+  // Those who are set aside take up none of that room.
+  claim if people_in(day.applications.by_size[..day.sizes_drawn(rule)]) <= day.quota {
+    admits_everyone(result, day.sizes_drawn(rule))
   }
 
+  odds_of_smallest(day, day.sizes_drawn(rule), rule, method).with_set_aside(day)
+}
+
+// Whether the smallest `sizes` are all certain to get in, with nobody over the quota.
+spec fn admits_everyone(odds: Odds, sizes: Int) -> Bool {
+  odds.over.numerator.value() == 0 and every index, chance in odds.chances {
+    if index < sizes { chance.numerator.value() == chance.denominator.value() }
+  }
+}
+
+// The odds of a draw among this many of the day's sizes, from the smallest up.
+fn odds_of_smallest(day: Day, sizes: Size, rule: Rule, method: Method?) -> Odds {
+  proved require sizes <= day.applications.by_size.size
+  claim result.rule == rule and result.chances.size == sizes
+  claim if rule.allowance() == 0 { result.over.numerator.value() == 0 }
+  claim is_within_bounds(result)
+  claim accounts_for_every_place(day.quota, day.applications.by_size[..sizes], result)
+  claim if people_in(day.applications.by_size[..sizes]) <= day.quota {
+    admits_everyone(result, sizes)
+  }
+
+  if sizes == 0 { return Odds.of_nobody(day.quota, rule) }
+  follow_draw(Day { ..day, applications: day.applications.smallest(sizes) }, rule, method)
+}
+
+// Every one of the day's parties is in this draw.
+fn follow_draw(day: Day, rule: Rule, method: Method?) -> Odds {
   // With no limit to cut them short, there'd be a great many openings, and they all end alike.
   if day.applications.people <= day.quota { return Tally.of_everyone(day, rule).odds() }
 
-  // A party that would be passed over even if it came first has no effect on the others.
-  // Those are the largest, so the rest keep their indexes.
-  by_size = day.applications.by_size
-  too_large = by_size.find_where(entry => rule.verdict(day.quota, entry.size) is :pass_over)
-  entries = by_size[..too_large else by_size.size]
-
   // groups[n] is formed from the n smallest sizes.
+  entries = day.applications.by_size
   var groups: List<Groups> = [Groups(day.quota)]
   for index, entry in entries { groups.push(groups[index].including(entry)) }
 

@@ -56,6 +56,13 @@ test "an overrun, worked by hand" {
   expect odds.over.exact_text() == "2/3"
 }
 
+// The party of 5 is never drawn. The party of 4 is, and ends the draw in 141 after one admission.
+test "stopping, with parties of the quota's size and larger, worked by hand" {
+  odds = odds_by_both_methods(day_of(4, "1=2 4=1 5=1"), :stop)
+  expect chances(odds) == "1/2 1/3 0"
+  expect odds.unused.exact_text() == "5/3"
+}
+
 test "the odds are those of trying every order" (quota: SmallQuota, sizes: FewParties) {
   rule = each(Rule.stop, Rule.skip, Rule.overrun(1), Rule.overrun(3))
   expect_same_as_every_order(rule, quota, sizes.map(size => Int(size)))
@@ -165,5 +172,14 @@ test "a day with room for everyone is answered at once, however large" {
     each(Rule.stop, Rule.skip, Rule.overrun(2)),
   )
   expect chances(odds) == "1 1"
+  expect odds.unused.exact_text() == "1000000"
+}
+
+test "a party that's set aside doesn't hold up a day with room for everyone else" {
+  odds = odds_under(
+    day_of(5_000_000, "1=1000000 3=1000000 6000000=1"),
+    each(Rule.stop, Rule.skip, Rule.overrun(2)),
+  )
+  expect chances(odds) == "1 1 0"
   expect odds.unused.exact_text() == "1000000"
 }

@@ -101,22 +101,22 @@ test "the target decides which rule is recommended" with scenarios {
   })
 }
 
-// There's one place, so a party of 1 has to be the first of its size, or under stop the first of
-// all.
+// There are two places. Under stop, one is wasted just when the party of 2 is drawn second, and a
+// party of 1 gets in if it's first, or second after another of its size.
 test "long fractions are printed on request, one to a line" with scenarios {
   with_tool(() => {
-    day = "--quota 1 --overrun 0 1=1000000000000000000 2=1"
+    day = "--quota 2 --overrun 0 1=1000000000000000000 2=1"
     expect_line(
       day,
       "These are rounded from exact fractions, which are long. Add --exact to see them.",
     )
     expect_line(
       "{day} --exact",
-      "Party of 1 (1000000000000000000 applied), skip: 1/1000000000000000000",
+      "Party of 1 (1000000000000000000 applied), skip: 2/1000000000000000001",
     )
     expect_line(
       "{day} --exact",
-      "Party of 1 (1000000000000000000 applied), stop: 1/1000000000000000001",
+      "Party of 1 (1000000000000000000 applied), stop: 1999999999999999999/1000000000000000001000000000000000000",
     )
     expect_line("{day} --exact", "Expected unused places, stop: 1/1000000000000000001")
     expect run_command("--quota 4 --exact 2=2 3=1") == CommandResult { stdout: small_day }
@@ -135,10 +135,10 @@ test "the exact table is printed if it's 80 columns wide, and not if it's 81" wi
   })
 }
 
-// One party in 100,001 gets the only place. Under stop, the party of 2 may come first and waste it.
+// 100,001 parties want two places. Under stop, the party of 2 may come second and waste one.
 test "the report doesn't round a figure to certain or impossible" with scenarios {
   with_tool(() => {
-    day = "-q 1 -o 0 1=100000 2=1"
+    day = "-q 2 -o 0 1=100000 2=1"
     expect_line(day, "Party of 1 (100000 applied) <0.01% <0.01% <0.01%")
     expect_line(day, "Gap between sizes <0.01% <0.01% <0.01%")
     expect_line(day, "Expected unused places 0.00 <0.01 0.00")
@@ -156,7 +156,10 @@ test "a size that can never fit gets a warning" with scenarios {
       day,
       "Warning: a party of 4 can never fit under skip or stop, and its 0% sets the gap.",
     )
-    expect_line(day, "Warning: a party of 9 can never fit under any rule, and its 0% sets the gap.")
+    expect_line(
+      day,
+      "Warning: a party of 9 can never fit under any rule, so it's left out of the gap.",
+    )
     expect_line("--quota 3 9=1", "Expected unused places 3.00 3.00 3.00")
   })
 }
@@ -390,6 +393,13 @@ test "the cap is right even if it's too large for an Int" with scenarios {
   most = Int.max_value()
   with_tool(
     () => expect_line("-q {most} -o {most} 1=1", "Cap on people {most} {most} 18446744073709551614")
+  )
+}
+
+test "a size counts in the gap if it's within a cap that's too large for an Int" with scenarios {
+  most = Int.max_value()
+  with_tool(
+    () => expect_line("-q 2 -o {most} 1=1 {most - 1}=1", "Gap between sizes 100.00% 100.00% 50.00%")
   )
 }
 

@@ -16,7 +16,7 @@ pub data Totals { wins: List<Int>, orders: Int = 0, unused: Int = 0, over: Int =
 fn hold_draw(rule: Rule, quota: Int, sizes: [Int], order: [Int], edit totals: Totals) {
   cap = if rule is :overrun(extra) { quota + extra } else { quota }
   var people = 0
-  for party in order {
+  for party in order.filter(applicant => sizes[applicant] <= cap) {
     if people >= quota { break }
     if people + sizes[party] <= cap {
       people += sizes[party]
@@ -78,7 +78,7 @@ pub fn draw_one_at_a_time(rule: Rule, quota: Int, entries: [Entry]) -> LargeTota
         if not after.has_stopped and after.people < quota and after.people + size <= cap {
           after.people += size
           wins[index] = wins[index].add(times(ways, waiting).mul(later_orders))
-        } else if rule is :stop {
+        } else if rule is :stop and size <= cap {
           after.has_stopped = true
         }
 

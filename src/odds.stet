@@ -1,11 +1,22 @@
 // What a rule gives on average, and the running totals that it's worked out from.
 import big { Nat }
-import ./applications { Applications, people_in }
+import ./applications { Applications, Entry, people_in }
 import ./fraction { Fraction, natural }
 import ./rules { Rule }
 
 pub type Quota = Int where it >= 1
 pub data Day { quota: Quota, applications: Applications }
+
+// How many sizes, from the smallest up, are in the rule's draw. It sets the rest aside.
+pub fn Day.sizes_drawn(self, rule: Rule) -> Size {
+  claim result <= @applications.by_size.size
+  claim every index, entry in @applications.by_size {
+    (index < result) == (entry.size <= @quota + rule.allowance())
+  }
+
+  by_size = @applications.by_size
+  by_size.find_where(entry => rule.sets_aside(@quota, entry.size)) else by_size.size
+}
 
 pub data Odds {
   rule: Rule,
@@ -13,7 +24,42 @@ pub data Odds {
   unused: Fraction,         // the expected number of the quota's places that stay empty
   usage: Fraction,          // the expected share of the quota's places that are filled
   over: Fraction,           // the expected number of people beyond the quota
-} where chances.size > 0
+}
+
+// The odds of a draw that has no parties in it.
+pub fn Odds.of_nobody(quota: Quota, rule: Rule) -> Odds {
+  Odds {
+    rule,
+    chances: [],
+    unused: Fraction(quota, 1),
+    usage: Fraction(0, quota),
+    over: Fraction(0, 1),
+  }
+}
+
+// Gives a chance of 0 to each of the day's sizes that has none yet.
+pub fn Odds.with_set_aside(self, day: Day) -> Odds {
+  proved require @chances.size <= day.applications.by_size.size
+    and accounts_for_every_place(day.quota, day.applications.by_size[..@chances.size], self)
+  claim accounts_for_every_place(day.quota, day.applications.by_size, result)
+  claim result == Odds { ..self, chances: result.chances }
+  claim every index, chance in result.chances {
+    if index < @chances.size { chance == @chances[index] } else { chance.numerator.value() == 0 }
+  }
+
+  by_size = day.applications.by_size
+  var chances = copy @chances
+  for index in @chances.size..by_size.size {
+    invariant chances.size == index
+    invariant range_list(0, index).sum(i => chances[i].numerator.value() * by_size[i].size)
+      == range_list(0, @chances.size).sum(i => @chances[i].numerator.value() * by_size[i].size)
+
+    applied = @unused.denominator.mul(natural(by_size[index].count))
+    chances.push(Fraction { numerator: Nat.zero(), denominator: applied })
+  }
+
+  Odds { ..self, chances }
+}
 
 // Expected numbers so far. Each is a whole number of parts, of which `scale` make 1.
 pub type Tally {
@@ -92,8 +138,7 @@ pub spec fn is_within_bounds(odds: Odds) -> Bool {
 
 // Whether the people admitted, plus the unused places, less the people over, make the quota, and
 // the usage is the share that isn't unused. The denominators are given, so that the numerators add.
-pub spec fn accounts_for_every_place(day: Day, odds: Odds) -> Bool {
-  by_size = day.applications.by_size
+pub spec fn accounts_for_every_place(quota: Quota, by_size: [Entry], odds: Odds) -> Bool {
   if odds.chances.size != by_size.size { return false }
 
   scale = odds.unused.denominator.value()
@@ -101,9 +146,9 @@ pub spec fn accounts_for_every_place(day: Day, odds: Odds) -> Bool {
     range_list(0, by_size.size).sum(i => odds.chances[i].numerator.value() * by_size[i].size)
   (every i, entry in by_size { odds.chances[i].denominator.value() == scale * entry.count })
     and odds.over.denominator.value() == scale
-    and odds.usage.denominator.value() == scale * day.quota
-    and admitted + odds.unused.numerator.value() - odds.over.numerator.value() == scale * day.quota
-    and odds.usage.numerator.value() + odds.unused.numerator.value() == scale * day.quota
+    and odds.usage.denominator.value() == scale * quota
+    and admitted + odds.unused.numerator.value() - odds.over.numerator.value() == scale * quota
+    and odds.usage.numerator.value() + odds.unused.numerator.value() == scale * quota
 }
 
 // The chances that were counted aren't proved to be right, so this panics rather than give odds
@@ -113,7 +158,7 @@ pub fn Tally.odds(self) -> Odds {
   claim result.chances.size == @day.applications.by_size.size
   claim respects_the_cap(@day, result)
   claim is_within_bounds(result)
-  claim accounts_for_every_place(@day, result)
+  claim accounts_for_every_place(@day.quota, @day.applications.by_size, result)
   claim result.over.numerator == @people_over and result.unused.denominator == @scale
   claim every index, chance in result.chances { chance.numerator == @parties_admitted[index] }
 

@@ -1,6 +1,6 @@
 // Chooses among the rules. Everything here is compared exactly.
 import ./fraction { Fraction, at_most, at_most_is_transitive, is_difference }
-import ./odds { Odds }
+import ./odds { Day, Odds }
 
 pub type Percent = Decimal(2)
 
@@ -31,15 +31,33 @@ fn highest(chances: [Fraction]) -> Fraction {
   high
 }
 
-// The best chance that any party size has, less the worst.
+// How many sizes, from the smallest up, at least one of the rules can admit.
+fn sizes_admissible(day: Day, compared: [Odds]) -> Size {
+  claim result <= day.applications.by_size.size
+  claim every index, entry in day.applications.by_size {
+    (index < result) == any odds in compared { entry.size <= day.quota + odds.rule.allowance() }
+  }
+
+  compared.map(odds => day.sizes_drawn(odds.rule)).max() else 0
+}
+
+// The odds that the rules are judged by, which leave out the sizes that no rule can admit.
+pub fn judged_odds(day: Day, compared: [Odds]) -> List<Odds> {
+  sizes = sizes_admissible(day, compared)
+  compared.map(odds => Odds { ..odds, chances: odds.chances[..sizes] })
+}
+
+// The best of the chances, less the worst.
 pub fn gap(odds: Odds) -> Fraction {
-  claim any high in odds.chances {
+  claim if odds.chances.size <= 1 { result.numerator.value() == 0 }
+  claim odds.chances.is_empty() or any high in odds.chances {
     any low in odds.chances {
       is_difference(result, high, low)
         and every chance in odds.chances { at_most(low, chance) and at_most(chance, high) }
     }
   }
 
+  if odds.chances.is_empty() { return Fraction(0, 1) }
   highest(odds.chances).minus(lowest(odds.chances))
 }
 

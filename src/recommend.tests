@@ -14,6 +14,7 @@ fn odds_of(rule: Rule, usage: Int, chances: [Int]) -> Odds {
 test "the gap is between the best and the worst chance, wherever they are" {
   expect gap(odds_of(:skip, 90, [40, 70, 20, 50])).exact_text() == "1/2"
   expect gap(odds_of(:skip, 90, [40])).exact_text() == "0"
+  expect gap(odds_of(:skip, 90, [])).exact_text() == "0"
 }
 
 test "a higher target rules out the fairer rules, and then all of them" {

@@ -2,7 +2,7 @@
 import unicode
 import ./fraction { Fraction }
 import ./odds { Day, Odds }
-import ./recommend { Target, gap, meets, recommend }
+import ./recommend { Target, gap, judged_odds, meets, recommend }
 import ./rounding { amount_text, percent_text }
 import ./rules { Rule }
 
@@ -31,7 +31,11 @@ fn measures_of(day: Day, compared: [Odds]) -> List<Measure> {
   }
 
   measures + [
-    Measure { label: "Gap between sizes", unit: :chance, values: compared.map(gap) },
+    Measure {
+      label: "Gap between sizes",
+      unit: :chance,
+      values: judged_odds(day, compared).map(gap),
+    },
     Measure {
       label: "Expected unused places",
       unit: :people,
@@ -103,7 +107,8 @@ fn exact_values(day: Day, compared: [Odds], shows_long_fractions: Bool) -> Text 
   text
 }
 
-// A size that can't get in has a chance of 0, so the gap then says little about the other sizes.
+// A size that only some rules bar has a chance of 0 under them, so their gaps then say little about
+// the other sizes.
 fn warnings(day: Day, compared: [Odds]) -> Text {
   // There's a warning just when some party is larger than some rule's cap.
   claim (result == "") == every entry in day.applications.by_size {
@@ -114,15 +119,13 @@ fn warnings(day: Day, compared: [Odds]) -> Text {
   for entry in day.applications.by_size {
     barring = compared.map(odds => odds.rule).filter(rule => not rule.admits(day.quota, entry.size))
     if barring.is_empty() { continue }
-    names = if barring.size == compared.size {
-      "any rule"
+    rules_and_effect = if barring.size == compared.size {
+      "any rule, so it's left out of the gap"
     } else {
-      barring.map(rule_name).join(" or ")
+      "{barring.map(rule_name).join(" or ")}, and its 0% sets the gap"
     }
 
-    text.add(
-      "Warning: a party of {entry.size} can never fit under {names}, and its 0% sets the gap.\n"
-    )
+    text.add("Warning: a party of {entry.size} can never fit under {rules_and_effect}.\n")
   }
 
   text
@@ -134,8 +137,8 @@ fn line_recommending(rule: Rule) -> Text {
   "Recommended: {rule_name(rule)}. No rule that meets the target has a smaller gap.\n"
 }
 
-fn recommendation(compared: [Odds], target: Target) -> Text {
-  chosen = recommend(compared, target) else return line_recommending_none
+fn recommendation(day: Day, compared: [Odds], target: Target) -> Text {
+  chosen = recommend(judged_odds(day, compared), target) else return line_recommending_none
   line_recommending(compared[chosen].rule)
 }
 
@@ -144,7 +147,7 @@ pub fn report(day: Day, compared: [Odds], target: Target, shows_long_fractions: 
   claim before meets(_, judged_by) { judged_by == target }
 
   // The last line names the rule that was chosen.
-  claim if recommend(compared, target) is some(chosen) {
+  claim if recommend(judged_odds(day, compared), target) is some(chosen) {
     result.ends_with(line_recommending(compared[chosen].rule))
   } else {
     result.ends_with(line_recommending_none)
@@ -157,7 +160,7 @@ pub fn report(day: Day, compared: [Odds], target: Target, shows_long_fractions: 
     "{parties} ({people}) applied for {places}. The usage target is {target}%.\n",
     rounded_table(day, compared, target),
     exact_values(day, compared, shows_long_fractions),
-    warnings(day, compared) + recommendation(compared, target),
+    warnings(day, compared) + recommendation(day, compared, target),
   ]
   sections.join("\n")
 }

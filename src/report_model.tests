@@ -42,13 +42,14 @@ fn SmallDay.sizes(self) -> List<Int> { Set.of(@parties).keys().sorted() }
 fn SmallDay.column(self, name: Str, rule: Rule, cap: Int) -> Column {
   totals = try_every_order(rule, @quota, @parties)
   wins = @sizes().map(size => totals.wins[@parties.find(size) else panic("it applied")])
-  by_wins = wins.sorted()
+  in_gap = wins[..@sizes().count(size => size <= @quota + @overrun)].sorted()
+  spread = if in_gap.size < 2 { 0 } else { in_gap[in_gap.size - 1] - in_gap[0] }
   places = @quota * totals.orders
   Column {
     name,
     cap,
     chances: wins.map(top => Ratio { top, bottom: totals.orders }),
-    gap: Ratio { top: by_wins[by_wins.size - 1] - by_wins[0], bottom: totals.orders },
+    gap: Ratio { top: spread, bottom: totals.orders },
     unused: Ratio { top: totals.unused, bottom: totals.orders },
     over: Ratio { top: totals.over, bottom: totals.orders },
     usage: Ratio { top: places - totals.unused, bottom: places },
@@ -130,8 +131,14 @@ fn SmallDay.warnings(self, columns: [Column]) -> Text {
   var text = ""
   for at, size in @sizes() {
     if columns[0].chances[at].top > 0 { continue }
-    rules = if columns[2].chances[at].top > 0 { "skip or stop" } else { "any rule" }
-    text.add("Warning: a party of {size} can never fit under {rules}, and its 0% sets the gap.\n")
+    text.add("Warning: a party of {size} can never fit under ")
+    text.add(
+      if columns[2].chances[at].top > 0 {
+        "skip or stop, and its 0% sets the gap.\n"
+      } else {
+        "any rule, so it's left out of the gap.\n"
+      }
+    )
   }
 
   text

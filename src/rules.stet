@@ -18,6 +18,13 @@ pub fn Rule.allowance(self) -> Places {
   }
 }
 
+// Whether a party is larger than the rule's cap, and so takes no part in its draw.
+pub fn Rule.sets_aside(self, quota: Places, size: PartySize) -> Bool {
+  claim result == (size > quota + @allowance())
+
+  size - quota > @allowance()
+}
+
 // Decides on a party that's drawn while `places_left` of the quota are free. After an overrun,
 // `places_left` is negative.
 pub fn Rule.verdict(self, places_left: Int, size: PartySize) -> Verdict {
@@ -44,11 +51,15 @@ pub fn Rule.admits(self, places_left: Int, size: PartySize) -> Bool {
 
 // How many people a rule admits when parties come up in this order. The program never follows a
 // single order, so a test in draw.tests checks that its odds are the average of this.
-pub spec fn people_admitted(rule: Rule, places_left: Int, order: [PartySize]) -> Int {
+pub spec fn people_admitted(rule: Rule, quota: Places, order: [PartySize]) -> Int {
+  people_drawn(rule, quota, order.filter(size => not rule.sets_aside(quota, size)))
+}
+
+spec fn people_drawn(rule: Rule, places_left: Int, order: [PartySize]) -> Int {
   size = order.first() else return 0
   match rule.verdict(places_left, size) {
-    :admit => size + people_admitted(rule, places_left - size, order[1..])
-    :pass_over => people_admitted(rule, places_left, order[1..])
+    :admit => size + people_drawn(rule, places_left - size, order[1..])
+    :pass_over => people_drawn(rule, places_left, order[1..])
     :end_draw => 0
   }
 }
@@ -57,9 +68,17 @@ pub spec fn people_admitted(rule: Rule, places_left: Int, order: [PartySize]) ->
 pub proof fn no_draw_exceeds_the_cap(rule: Rule, quota: Places, order: [PartySize]) {
   claim people_admitted(rule, quota, order) <= quota + rule.allowance()
 
+  the_rest_is_within_the_cap(rule, quota, order.filter(size => not rule.sets_aside(quota, size)))
+}
+
+proof fn the_rest_is_within_the_cap(rule: Rule, places_left: Places, order: [PartySize]) {
+  claim people_drawn(rule, places_left, order) <= places_left + rule.allowance()
+
   if order.first() is some(size) {
-    no_draw_exceeds_the_cap(rule, quota, order[1..])
-    if size <= quota { no_draw_exceeds_the_cap(rule, quota - size, order[1..]) }
+    the_rest_is_within_the_cap(rule, places_left, order[1..])
+    if size <= places_left {
+      the_rest_is_within_the_cap(rule, places_left - size, order[1..])
+    }
   }
 }
 

@@ -48,7 +48,9 @@ def final_admissions(quota, cap, stops, applied):
             ]
 
             # A party that doesn't fit never will, so unless it stops the draw it can be ignored.
-            pool = sum(waiting if stops else fitting)
+            # One that's larger than the cap was set aside, and stops nothing.
+            drawn = [count for size, count in zip(applied, waiting) if size <= cap]
+            pool = sum(drawn if stops else fitting)
             if pool == 0:
                 final[admitted] += chance
                 continue
@@ -62,7 +64,7 @@ def final_admissions(quota, cap, stops, applied):
     return {admitted: chance for admitted, chance in final.items() if chance > 0}
 
 
-def model_values(quota, cap, stops, applied):
+def model_values(quota, overrun, cap, stops, applied):
     wins, unused, over = [0] * len(applied), 0, 0
     for admitted, chance in final_admissions(quota, cap, stops, applied).items():
         people = sum(size * parties for size, parties in zip(applied, admitted))
@@ -74,9 +76,10 @@ def model_values(quota, cap, stops, applied):
         f"Party of {size} ({count} applied)": total / count
         for (size, count), total in zip(applied.items(), wins)
     }
+    in_gap = [chance for size, chance in zip(applied, chances.values()) if size <= quota + overrun]
     return {
         **chances,
-        "Gap between sizes": max(chances.values()) - min(chances.values()),
+        "Gap between sizes": max(in_gap) - min(in_gap),
         "Expected unused places": unused,
         "Expected people over": over,
         "Expected usage": 1 - unused / quota,
@@ -86,6 +89,6 @@ def model_values(quota, cap, stops, applied):
 for quota, overrun, applied in DAYS:
     printed = printed_values(quota, overrun, applied)
     for rule, cap in {"skip": quota, "stop": quota, f"overrun {overrun}": quota + overrun}.items():
-        for label, value in model_values(quota, cap, rule == "stop", applied).items():
+        for label, value in model_values(quota, overrun, cap, rule == "stop", applied).items():
             assert printed.pop(f"{label}, {rule}") == value, (quota, rule, label)
     assert not printed, (quota, list(printed))

@@ -74,10 +74,11 @@ pub fn Applications.new(entries: [Entry]) -> Applications {
 }
 
 // Keeps this many sizes, from the smallest up.
-pub fn Applications.smallest(self, sizes: Size) -> Applications {
-  proved require 1 <= sizes <= @by_size.size
-  claim result.by_size == @by_size[..sizes]
+pub fn Applications.smallest(self, sizes: Size) -> Applications? {
+  proved require sizes <= @by_size.size
+  claim if result is some(kept) { kept.by_size == @by_size[..sizes] } else { sizes == 0 }
 
+  if sizes == 0 { return none }
   by_size = copy @by_size[..sizes]
   Applications { by_size, people: by_size.sum(entry => entry.size * entry.count) }
 }

@@ -1,5 +1,7 @@
 // Follows the places and applicants that remain through every order of the draw at once.
 //
+// Parties larger than the rule's cap are set aside first, and take no part.
+//
 // A draw begins with an *opening*, in which every party that's drawn fits in the quota. How likely
 // an opening is depends only on its number of parties, and the places that it leaves only on its
 // number of people. So openings are counted by that shape, and never listed.
@@ -13,11 +15,13 @@
 // mixes.stet does.
 import big { Nat }
 import sorted { SortedMap }
-import ./applications { Entry, people_in }
+import ./applications { Applications, Entry, people_in }
 import ./fraction { divide_exactly, natural }
 import ./groups { ByShape, Groups, binomials }
 import ./mixes { estimate_mixes, follow_mixes }
-import ./odds { Day, Odds, Tally, accounts_for_every_place, is_within_bounds, respects_the_cap }
+import ./odds {
+  Day, Odds, Quota, Tally, accounts_for_every_place, is_within_bounds, respects_the_cap,
+}
 import ./rules { Rule }
 
 // A point in an ending. Every step leads to one that's earlier in the order of these fields, so
@@ -54,7 +58,12 @@ pub fn odds_under(day: Day, rule: Rule, method: Method? = none) -> Odds {
     admits_everyone(result, day.sizes_drawn(rule))
   }
 
-  odds_of_smallest(day, day.sizes_drawn(rule), rule, method).with_set_aside(day)
+  // Nothing else about them reaches the draw.
+  claim result.for_smallest(day.sizes_drawn(rule))
+    == odds_among(day.applications.smallest(day.sizes_drawn(rule)), day.quota, rule, method)
+
+  drawn = day.applications.smallest(day.sizes_drawn(rule))
+  odds_among(drawn, day.quota, rule, method).with_set_aside(day)
 }
 
 // Whether the smallest `sizes` are all certain to get in, with nobody over the quota.
@@ -64,23 +73,21 @@ spec fn admits_everyone(odds: Odds, sizes: Int) -> Bool {
   }
 }
 
-// The odds of a draw among this many of the day's sizes, from the smallest up.
-fn odds_of_smallest(day: Day, sizes: Size, rule: Rule, method: Method?) -> Odds {
-  proved require sizes <= day.applications.by_size.size
-  claim result.rule == rule and result.chances.size == sizes
+// The odds of a draw that all of these parties are in, if there are any.
+pub fn odds_among(drawn: Applications?, quota: Quota, rule: Rule, method: Method?) -> Odds {
+  claim result.rule == rule
   claim if rule.allowance() == 0 { result.over.numerator.value() == 0 }
   claim is_within_bounds(result)
-  claim accounts_for_every_place(day.quota, day.applications.by_size[..sizes], result)
-  claim if people_in(day.applications.by_size[..sizes]) <= day.quota {
-    admits_everyone(result, sizes)
+  claim if drawn is some(applications) {
+    accounts_for_every_place(quota, applications.by_size, result)
+      and if applications.people <= quota { admits_everyone(result, result.chances.size) }
+  } else {
+    result == Odds.of_nobody(quota, rule)
   }
 
-  if sizes == 0 { return Odds.of_nobody(day.quota, rule) }
-  follow_draw(Day { ..day, applications: day.applications.smallest(sizes) }, rule, method)
-}
+  applications = drawn else return Odds.of_nobody(quota, rule)
+  day = Day { quota, applications }
 
-// Every one of the day's parties is in this draw.
-fn follow_draw(day: Day, rule: Rule, method: Method?) -> Odds {
   // With no limit to cut them short, there'd be a great many openings, and they all end alike.
   if day.applications.people <= day.quota { return Tally.of_everyone(day, rule).odds() }
 

@@ -37,6 +37,13 @@ pub fn Odds.of_nobody(quota: Quota, rule: Rule) -> Odds {
   }
 }
 
+// Keeps the chances of this many sizes, from the smallest up.
+pub fn Odds.for_smallest(self, sizes: Size) -> Odds {
+  claim result == Odds { ..self, chances: result.chances } and result.chances == @chances[..sizes]
+
+  Odds { ..self, chances: @chances[..sizes] }
+}
+
 // Gives a chance of 0 to each of the day's sizes that has none yet.
 pub fn Odds.with_set_aside(self, day: Day) -> Odds {
   proved require @chances.size <= day.applications.by_size.size

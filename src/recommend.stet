@@ -32,7 +32,7 @@ fn highest(chances: [Fraction]) -> Fraction {
 }
 
 // How many sizes, from the smallest up, at least one of the rules can admit.
-fn sizes_admissible(day: Day, compared: [Odds]) -> Size {
+pub fn sizes_admissible(day: Day, compared: [Odds]) -> Size {
   claim result <= day.applications.by_size.size
   claim every index, entry in day.applications.by_size {
     (index < result) == any odds in compared { entry.size <= day.quota + odds.rule.allowance() }
@@ -43,8 +43,12 @@ fn sizes_admissible(day: Day, compared: [Odds]) -> Size {
 
 // The odds that the rules are judged by, which leave out the sizes that no rule can admit.
 pub fn judged_odds(day: Day, compared: [Odds]) -> List<Odds> {
+  claim result.size == compared.size and every at, judged in result {
+    judged == compared[at].for_smallest(sizes_admissible(day, compared))
+  }
+
   sizes = sizes_admissible(day, compared)
-  compared.map(odds => Odds { ..odds, chances: odds.chances[..sizes] })
+  compared.map(odds => odds.for_smallest(sizes))
 }
 
 // The best of the chances, less the worst.

@@ -22,6 +22,11 @@ fn expect_refusal(arguments: Str, message: Str) {
     == CommandResult { exit_code: 2, stderr: "permit-odds: {message} (see --help)\n" }
 }
 
+fn expect_bad_entry(arguments: Str, shown: Str) {
+  rule = "must be two whole numbers, such as 4=12, with a size of at least 1"
+  expect_refusal(arguments, "SIZE=COUNT {rule}, but got \"{shown}\"")
+}
+
 const small_day = """
   3 parties (7 people) applied for 4 places. The usage target is 90.00%.
 
@@ -411,10 +416,14 @@ test "a mistake is explained, and exits with 2" with scenarios {
     expect_refusal("-q 4 -o -1 1=1", "--overrun must be at least 0")
     expect_refusal("-q 4 -t 100.01 1=1", "--target: must be a percentage from 0 to 100")
     expect_refusal("-q 4 2=9223372036854775807", "there are too many people to count")
-    expect_refusal(
-      "-q 4 0=1",
-      "SIZE=COUNT must be two whole numbers, such as 4=12, with a size of at least 1",
-    )
+    expect_bad_entry("-q 4 0=1", "0=1")
+  })
+}
+
+test "the first mistyped entry is quoted" with scenarios {
+  with_tool(() => {
+    expect_bad_entry("-q 10 1=5 2=5 4-3 6=1", "4-3")
+    expect_bad_entry("-q 10 1=5 0=7 2=x", "0=7")
   })
 }
 

@@ -24,6 +24,7 @@
 - Between rules with equal gaps, the lower cap wins, then the higher usage, and then the first of skip, stop and overrun.
 - If no rule meets the target, none is recommended, and the exit code is still 0.
 - Entries for the same size are added up. A size with a count of 0 is left out of the report and the gap. A day with no parties is refused.
+- A bad entry is quoted as it was typed, except that control characters and bytes that aren't UTF-8 are escaped. An argument such as `-x=3` is reported as an unknown option.
 - If an option is given twice, the last value counts.
 - The quota, the overrun and the total number of people each have to fit in a signed 64-bit number. There's no other limit.
 - Figures are rounded to two decimal places, halves up. Where that would mislead, they're shown as `<0.01%`, `>99.99%` or `<0.01`, and a usage just short of a 90% target as `<90.00%`.

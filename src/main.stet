@@ -1,5 +1,6 @@
 import cli
 import io
+import system
 import ./applications { Applications, Entry, parties_of_size }
 import ./draw { odds_under }
 import ./odds { Day, Quota }
@@ -24,6 +25,15 @@ Options is cli.Cli {
   overrun as "-o --overrun PEOPLE"
   target as "-t --target PERCENT"
   exact as "-e --exact"
+}
+
+// The message for a bad entry only says SIZE=COUNT, which could be any of them.
+fn naming_bad_entry(mistake: cli.Error) -> cli.Error {
+  if mistake.reason is not :invalid or mistake.name != "SIZE=COUNT" { return mistake }
+
+  position = mistake.position else panic("an invalid value has a position")
+  message = "SIZE=COUNT {Entry.misfit}, but got \"{Env.args()[position]}\""
+  cli.invalid("permit-odds", system.unquoted_line(message))
 }
 
 fn main() -> u8 {
@@ -51,7 +61,7 @@ fn main() -> u8 {
     }
   }
 
-  options = cli.read<Options>("permit-odds") catch e { return cli.report(e) }
+  options = cli.read<Options>("permit-odds") catch e { return cli.report(naming_bad_entry(e)) }
   applications = Applications(options.entries) catch problem {
     return cli.report(cli.invalid("permit-odds", problem.message))
   }

@@ -447,9 +447,10 @@ test "whatever is mistyped, and wherever, the first bad entry is quoted as it wa
   with_tool(() => {
     expect_bad_entry("-q 10 {good} -- {bad} {later}", typed)
 
-    // Without the --, a leading dash could make it an option.
+    // Without the --, a leading dash could make it an option. It's never the first word, since
+    // run_command would take x=4 there for an environment variable.
     if not typed.starts_with("-") {
-      expect_bad_entry("{bad} {good} -q 10 -- {later}", typed)
+      expect_bad_entry("-e {bad} {good} -q 10 -- {later}", typed)
       expect_bad_entry("-eq10 {good} --target=50 -o 1 {bad} {good}", typed)
     }
   })

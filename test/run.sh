@@ -12,6 +12,13 @@ test "$code" = 2
 test ! -s out
 grep -q 'must be at least 1' err
 
+# The first argument is a bad entry.
+code=0
+"$PROGRAM" x=4 2=2 4-3 --quota 4 > out 2> err || code=$?
+test "$code" = 2
+test ! -s out
+grep -q 'but got "x=4"' err
+
 # Standard output is closed.
 code=0
 "$PROGRAM" --quota 4 2=2 >&- 2> err || code=$?

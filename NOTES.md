@@ -1,11 +1,7 @@
 # Notes
 
 ## Open questions about the spec
-- **What happens under the overrun rule when a party is too large even for the overrun?** Here it's skipped and the draw goes on, so an overrun of 0 is the skip rule.
-- **May an overrun begin when the quota is exactly full?** Here it may not. The overrun only lets a party finish off the last places, so at most one party a day goes over.
-- **What does the usage target measure?** Here it's the share of the quota's places that are filled, on average over all draws. People over the quota don't count toward it.
-- **Should a fraction with hundreds of digits be printed unasked?** Here it isn't. Exact fractions are printed when their table fits in 80 columns, and otherwise with `--exact`.
-- **How large a day has to be answered?** Here none is refused, so one beyond the table in README.md runs silently for as long as it takes, or until memory runs out. The alternatives are to refuse it, or to offer an estimate.
+There are none.
 
 ## Rules that must always hold
 1. A party is admitted whole or left out.
@@ -18,6 +14,10 @@
 
 ## Other rules
 - The quota counts people, and each party is one ticket in the draw, whatever its size.
+- A party that's too large for the overrun is passed over, and the draw goes on. So an overrun of 0 is the skip rule.
+- No overrun begins once the quota is exactly full, so at most one party a day goes over.
+- Usage is the average share of the quota that's filled. People over the quota don't count toward it.
+- The default overrun is 2, and the default target is 90%.
 - Under the stop rule, a party of exactly the quota, or smaller, ends the draw when it doesn't fit the places left. A larger one was set aside, and doesn't.
 - A size that no rule can admit keeps its row in both tables, and counts in the first line's parties and people.
 - If one size or none is left to count, every gap is 0, and the tie is broken as usual.
@@ -27,4 +27,6 @@
 - A bad entry is quoted as it was typed, except that control characters and bytes that aren't UTF-8 are escaped. An argument such as `-x=3` is reported as an unknown option.
 - If an option is given twice, the last value counts.
 - The quota, the overrun and the total number of people each have to fit in a signed 64-bit number. There's no other limit.
+- Within those, no day is refused for its size, and no chance is ever estimated. README.md gives the sizes that are practical.
+- Exact fractions are printed when their table fits in 80 columns, and otherwise only with `--exact`.
 - Figures are rounded to two decimal places, halves up. Where that would mislead, they're shown as `<0.01%`, `>99.99%` or `<0.01`, and a usage just short of a 90% target as `<90.00%`.

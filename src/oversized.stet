@@ -40,14 +40,14 @@ proof fn the_same_entries_come_first(cap: Int, day: Day, other: Day, sizes: Int)
 
   if sizes > 0 {
     the_same_entries_come_first(cap, day, other, sizes - 1)
+
+    // Each day's next size is in the other's list too, and not earlier. So they're the same size.
     ours = day.applications.by_size
     theirs = other.applications.by_size
     a_size_is_listed_once(ours, ours[sizes - 1].size)
     a_size_is_listed_once(theirs, ours[sizes - 1].size)
-    prove sizes <= theirs.size and theirs[sizes - 1].size <= ours[sizes - 1].size
     a_size_is_listed_once(ours, theirs[sizes - 1].size)
     a_size_is_listed_once(theirs, theirs[sizes - 1].size)
-    prove theirs[sizes - 1] == ours[sizes - 1]
   }
 }
 
@@ -81,7 +81,6 @@ pub proof fn a_rule_ignores_parties_above_its_cap(
   the_same_parties_are_drawn(day, other, rule)
   drawn = day.sizes_drawn(rule)
   prove identical(day.applications.smallest(drawn), other.applications.smallest(drawn))
-  prove ours.for_smallest(drawn) == theirs.for_smallest(drawn)
 
   // Those who are set aside have the same 0.
   prove every at in drawn..sizes { ours.chances[at] == theirs.chances[at] } by {

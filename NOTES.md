@@ -1,16 +1,19 @@
 # Notes
 
 ## Open questions about the spec
-There are none.
+- Should a row with too few cells be read as if the rest were blank? For now it's refused as malformed, since a lost cell would shift a count or a quota into the wrong column.
 
 ## Rules that must always hold
 1. A party is admitted whole or left out.
 2. No rule lets in more people than its stated cap.
 3. The chances and the unused places are exact: they're what you'd get by trying every order of the draw.
 4. Parties of equal size have equal chances.
-5. The recommended rule meets the usage target, and no rule that meets it has a smaller gap between the sizes that some rule can admit. If any rule meets the target, one is recommended.
+5. A day's recommended rule meets the usage target, and no rule that meets it has a smaller gap between the sizes that some rule can admit. If any rule meets the target, one is recommended.
 6. Rounding never decides anything, and never makes a chance look certain or impossible when it isn't.
-7. Adding parties that no rule can admit changes no other size's chance, no gap, no unused places, people over or usage, and not the recommendation.
+7. Adding parties that no rule can admit changes no other size's chance, no gap, no unused places, people over or usage, and not the recommendation. In a season, that goes for parties that no rule can admit on their own day.
+8. A season with one busy day has that day's chances, gaps, usage and recommendation.
+9. Days that aren't busy, and the order of the rows, change neither a season's tables nor its recommendation.
+10. Among the rules that meet the target over a season, the recommended one has the smallest average daily gap.
 
 ## Other rules
 - The quota counts people, and each party is one ticket in the draw, whatever its size.
@@ -26,7 +29,15 @@ There are none.
 - Entries for the same size are added up. A size with a count of 0 is left out of the report and the gap. A day with no parties is refused.
 - A bad entry is quoted as it was typed, except that control characters and bytes that aren't UTF-8 are escaped. An argument such as `-x=3` is reported as an unknown option.
 - If an option is given twice, the last value counts.
-- The quota, the overrun and the total number of people each have to fit in a signed 64-bit number. There's no other limit.
+- The quota, the overrun and a day's total number of people each have to fit in a signed 64-bit number. There's no other limit, so a season's totals may be larger.
 - Within those, no day is refused for its size, and no chance is ever estimated. README.md gives the sizes that are practical.
 - Exact fractions are printed when their table fits in 80 columns, and otherwise only with `--exact`.
 - Figures are rounded to two decimal places, halves up. Where that would mislead, they're shown as `<0.01%`, `>99.99%` or `<0.01`, and a usage just short of a 90% target as `<90.00%`.
+
+### A season
+- The header is the first row that isn't empty. Every other row that isn't empty has to have as many cells as the header.
+- Lines are counted as a text editor counts them. A row with a line break in a quoted cell is named by its first line, but a misplaced quote by its own line.
+- Bytes that aren't UTF-8 do no harm in an ignored column. The file's numbers are plain digits, as in an entry.
+- A row with a count of 0 has no parties, but it still has to be valid, and its quota counts for its date.
+- A bad line is reported before any date that has no quota or too many people. Of those dates, the earliest is named.
+- The first line counts every date that has a party, and the second counts the busy ones. Both include parties that no rule can admit, and so does a size's row, where they count as turned away.

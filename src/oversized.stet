@@ -2,7 +2,7 @@
 import ./applications { Applications, Entry, parties_of_size }
 import ./draw { odds_under }
 import ./odds { Day, Odds }
-import ./recommend { Target, gap, judged_odds, recommend, sizes_admissible }
+import ./recommend { Target, day_standings, gap, judged_odds, recommend, sizes_admissible }
 import ./rules { Places, Rule }
 
 // Whether two days differ only in parties that are larger than `cap`.
@@ -111,7 +111,8 @@ pub proof fn parties_that_no_rule_admits_change_nothing(
     if judged_odds(other, theirs) returns others {
       judged == others
         and (every at in 0..3 { gap(judged[at]) == gap(others[at]) })
-        and recommend(judged, target) == recommend(others, target)
+        and recommend(day_standings(day, ours), target)
+          == recommend(day_standings(other, theirs), target)
     }
   }
 

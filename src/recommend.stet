@@ -1,6 +1,7 @@
 // Chooses among the rules. Everything here is compared exactly.
 import ./fraction { Fraction, at_most, at_most_is_transitive, is_difference }
 import ./odds { Day, Odds }
+import ./rules { Rule }
 
 pub type Percent = Decimal(2)
 
@@ -65,108 +66,102 @@ pub fn gap(odds: Odds) -> Fraction {
   highest(odds.chances).minus(lowest(odds.chances))
 }
 
-pub fn meets(odds: Odds, target: Target) -> Bool {
-  claim result
-    == (odds.usage.numerator.value() * 10_000 >= target.units * odds.usage.denominator.value())
+// All that a rule is judged by.
+pub data Standing { rule: Rule, gap: Fraction, usage: Fraction }
 
-  not odds.usage.is_less(Fraction(target.units, 10_000))
+pub fn standing(odds: Odds) -> Standing {
+  claim result == Standing { rule: odds.rule, gap: gap(odds), usage: odds.usage }
+
+  Standing { rule: odds.rule, gap: gap(odds), usage: odds.usage }
+}
+
+pub fn day_standings(day: Day, compared: [Odds]) -> List<Standing> {
+  claim result.size == compared.size
+    and every at, judged in judged_odds(day, compared) { result[at] == standing(judged) }
+
+  judged_odds(day, compared).map(standing)
+}
+
+pub fn meets(usage: Fraction, target: Target) -> Bool {
+  claim result == (usage.numerator.value() * 10_000 >= target.units * usage.denominator.value())
+
+  not usage.is_less(Fraction(target.units, 10_000))
 }
 
 // The smaller gap is better. Between equal gaps, the lower cap is better for the trail, and then
 // the fuller quota for visitors.
-spec fn is_as_good(odds: Odds, own_gap: Fraction, other: Odds, other_gap: Fraction) -> Bool {
+spec fn is_as_good(own: Standing, other: Standing) -> Bool {
   opaque
 
-  claim if result { at_most(own_gap, other_gap) }
+  claim if result { at_most(own.gap, other.gap) }
 
-  if not at_most(own_gap, other_gap) { return false }
-  if not at_most(other_gap, own_gap) { return true }
-  odds.rule.allowance() < other.rule.allowance()
-    or (odds.rule.allowance() == other.rule.allowance() and at_most(other.usage, odds.usage))
+  if not at_most(own.gap, other.gap) { return false }
+  if not at_most(other.gap, own.gap) { return true }
+  own.rule.allowance() < other.rule.allowance()
+    or (own.rule.allowance() == other.rule.allowance() and at_most(other.usage, own.usage))
 }
 
-proof fn as_good_is_transitive(
-  a: Odds,
-  a_gap: Fraction,
-  b: Odds,
-  b_gap: Fraction,
-  c: Odds,
-  c_gap: Fraction,
-) {
-  claim if is_as_good(a, a_gap, b, b_gap) and is_as_good(b, b_gap, c, c_gap) {
-    is_as_good(a, a_gap, c, c_gap)
-  }
+proof fn as_good_is_transitive(a: Standing, b: Standing, c: Standing) {
+  claim if is_as_good(a, b) and is_as_good(b, c) { is_as_good(a, c) }
 
   // The gaps are in order. If the outer two tie, then all three do, and the tie-breaks are in
   // order.
-  at_most_is_transitive(a_gap, b_gap, c_gap)
-  at_most_is_transitive(b_gap, c_gap, a_gap)
-  at_most_is_transitive(c_gap, a_gap, b_gap)
+  at_most_is_transitive(a.gap, b.gap, c.gap)
+  at_most_is_transitive(b.gap, c.gap, a.gap)
+  at_most_is_transitive(c.gap, a.gap, b.gap)
   at_most_is_transitive(c.usage, b.usage, a.usage)
 }
 
-fn is_better(odds: Odds, own_gap: Fraction, other: Odds, other_gap: Fraction) -> Bool {
-  claim result == not is_as_good(other, other_gap, odds, own_gap)
-  claim if result { is_as_good(odds, own_gap, other, other_gap) }
+fn is_better(own: Standing, other: Standing) -> Bool {
+  claim result == not is_as_good(other, own)
+  claim if result { is_as_good(own, other) }
 
-  if own_gap.is_less(other_gap) { return true }
-  if other_gap.is_less(own_gap) { return false }
-  if odds.rule.allowance() != other.rule.allowance() {
-    return odds.rule.allowance() < other.rule.allowance()
+  if own.gap.is_less(other.gap) { return true }
+  if other.gap.is_less(own.gap) { return false }
+  if own.rule.allowance() != other.rule.allowance() {
+    return own.rule.allowance() < other.rule.allowance()
   }
 
-  other.usage.is_less(odds.usage)
+  other.usage.is_less(own.usage)
 }
 
 // Returns the position of the recommended rule, which is the first of any that are alike.
-pub fn recommend(candidates: [Odds], target: Target) -> Size? {
-  claim (result is none) == every odds in candidates { not meets(odds, target) }
+pub fn recommend(candidates: [Standing], target: Target) -> Size? {
+  claim (result is none) == every other in candidates { not meets(other.usage, target) }
   claim if result is some(chosen) {
-    chosen < candidates.size and meets(candidates[chosen], target)
+    chosen < candidates.size and meets(candidates[chosen].usage, target)
   }
 
   claim if result is some(chosen) {
-    every odds in candidates {
-      if meets(odds, target) { at_most(gap(candidates[chosen]), gap(odds)) }
+    every other in candidates {
+      if meets(other.usage, target) { at_most(candidates[chosen].gap, other.gap) }
     }
   }
 
   // No rule that meets the target would beat it on a tie.
   claim if result is some(chosen) {
-    every odds in candidates {
-      if meets(odds, target) {
-        is_as_good(candidates[chosen], gap(candidates[chosen]), odds, gap(odds))
-      }
+    every other in candidates {
+      if meets(other.usage, target) { is_as_good(candidates[chosen], other) }
     }
   }
 
-  gaps = candidates.map(gap)
   var best: Size? = none
-  for at, odds in candidates {
+  for at, candidate in candidates {
     invariant if best is some(chosen) {
-      chosen < at and meets(candidates[chosen], target) and every i in 0..at {
-        if meets(candidates[i], target) {
-          is_as_good(candidates[chosen], gaps[chosen], candidates[i], gaps[i])
-        }
+      chosen < at and meets(candidates[chosen].usage, target) and every i in 0..at {
+        if meets(candidates[i].usage, target) { is_as_good(candidates[chosen], candidates[i]) }
       }
     } else {
-      every i in 0..at { not meets(candidates[i], target) }
+      every i in 0..at { not meets(candidates[i].usage, target) }
     }
 
-    if not meets(odds, target) { continue }
+    if not meets(candidate.usage, target) { continue }
     if best is some(chosen) {
-      if not is_better(odds, gaps[at], candidates[chosen], gaps[chosen]) { continue }
+      if not is_better(candidate, candidates[chosen]) { continue }
       prove every i in 0..at {
-        if meets(candidates[i], target) { is_as_good(odds, gaps[at], candidates[i], gaps[i]) }
+        if meets(candidates[i].usage, target) { is_as_good(candidate, candidates[i]) }
       } by {
-        as_good_is_transitive(
-          odds,
-          gaps[at],
-          candidates[chosen],
-          gaps[chosen],
-          candidates[i],
-          gaps[i],
-        )
+        as_good_is_transitive(candidate, candidates[chosen], candidates[i])
       }
     }
 

@@ -2,7 +2,7 @@
 import unicode
 import ./fraction { Fraction }
 import ./odds { Day, Odds }
-import ./recommend { Target, gap, judged_odds, meets, recommend }
+import ./recommend { Target, day_standings, gap, judged_odds, meets, recommend }
 import ./rounding { amount_text, percent_text }
 import ./rules { Rule }
 
@@ -77,7 +77,7 @@ fn rounded_table(day: Day, compared: [Odds], target: Target) -> Text {
     rows.push(Row { label: measure.label, cells })
   }
 
-  answers = compared.map(odds => copy (if meets(odds, target) { "yes" } else { "no" }))
+  answers = compared.map(odds => copy (if meets(odds.usage, target) { "yes" } else { "no" }))
   rows.push(Row { label: "Meets the target", cells: answers })
   table_text("Rule", compared, rows)
 }
@@ -138,7 +138,7 @@ fn line_recommending(rule: Rule) -> Text {
 }
 
 fn recommendation(day: Day, compared: [Odds], target: Target) -> Text {
-  chosen = recommend(judged_odds(day, compared), target) else return line_recommending_none
+  chosen = recommend(day_standings(day, compared), target) else return line_recommending_none
   line_recommending(compared[chosen].rule)
 }
 
@@ -147,7 +147,7 @@ pub fn report(day: Day, compared: [Odds], target: Target, shows_long_fractions: 
   claim before meets(_, judged_by) { judged_by == target }
 
   // The last line names the rule that was chosen.
-  claim if recommend(judged_odds(day, compared), target) is some(chosen) {
+  claim if recommend(day_standings(day, compared), target) is some(chosen) {
     result.ends_with(line_recommending(compared[chosen].rule))
   } else {
     result.ends_with(line_recommending_none)

@@ -49,6 +49,53 @@ pub fn Fraction.minus(self, other: Fraction) -> Fraction {
   Fraction { numerator, denominator: @denominator.mul(other.denominator) }
 }
 
+// Whether the fraction is `numerator` over `denominator`, in any terms.
+pub spec fn has_value(fraction: Fraction, numerator: Int, denominator: Int) -> Bool {
+  fraction.numerator.value() * denominator == numerator * fraction.denominator.value()
+}
+
+// This uses the least common denominator. Days' denominators share most of their factors, so their
+// product over a season would be far longer.
+pub fn Fraction.plus(self, other: Fraction) -> Fraction {
+  claim has_value(
+    result,
+    @numerator.value() * other.denominator.value() + other.numerator.value() * @denominator.value(),
+    @denominator.value() * other.denominator.value(),
+  )
+
+  common = @denominator.gcd(other.denominator)
+  own_factor = divide_exactly(other.denominator, common)
+  other_factor = divide_exactly(@denominator, common)
+  Fraction {
+    numerator: @numerator.mul(own_factor).add(other.numerator.mul(other_factor)),
+    denominator: @denominator.mul(own_factor),
+  }
+}
+
+pub fn total(values: [Fraction]) -> Fraction {
+  var sum = Fraction(0, 1)
+  for value in values { sum = sum.plus(value) }
+  sum
+}
+
+pub data Weighted { value: Fraction, weight: Int } where weight > 0
+
+fn Weighted.product(self) -> Fraction {
+  Fraction { ..@value, numerator: @value.numerator.mul(natural(@weight)) }
+}
+
+pub fn average(terms: [Weighted]) -> Fraction {
+  require terms.size > 0
+
+  var sum = Fraction(0, 1), weights = Nat.zero()
+  for term in terms {
+    sum = sum.plus(term.product())
+    weights = weights.add(natural(term.weight))
+  }
+
+  Fraction { ..sum, denominator: sum.denominator.mul(weights) }
+}
+
 // Divides by a number that's known to be a factor.
 pub fn divide_exactly(dividend: Nat, factor: Nat) -> Nat {
   claim result.value() * factor.value() == dividend.value()
@@ -78,4 +125,16 @@ test "fractions that a float couldn't tell apart are compared and subtracted exa
   expect nearly.is_less(third) and not third.is_less(nearly)
   expect not third.is_less(Fraction(2, 6))
   expect third.minus(nearly).exact_text() == "1/3000000000000000000"
+}
+
+test "a total is exact, and its denominator doesn't grow with each term" {
+  expect total([Fraction(1, 6), Fraction(3, 10), Fraction(0, 7)]).exact_text() == "7/15"
+  expect total(List.filled(100, Fraction(1, 6))) == Fraction(100, 6)
+}
+
+test "an average goes by weights, which may add up to more than an Int holds" {
+  step = each(1, Int.max_value() / 3)
+  light = Weighted { value: Fraction(1, 2), weight: step }
+  heavy = Weighted { value: Fraction(1, 3), weight: 3 * step }
+  expect average([light, heavy]).exact_text() == "3/8"
 }

@@ -71,7 +71,7 @@ pub fn amount_text(amount: Fraction) -> Text {
 
   claim (result == "0.00") == (amount.numerator.value() == 0)
 
-  hundredths = nearest(amount, 100).to_i128() else panic("a number of people fits in an Int")
+  hundredths = nearest(amount, 100).to_i128() else panic("each day's people fit in an Int")
   if hundredths == 0 and not amount.numerator.is_zero() { return "<0.01" }
-  "{Int(hundredths / 100)}.{Int(hundredths % 100).zero_pad(2)}"
+  "{hundredths / 100}.{Int(hundredths % 100).zero_pad(2)}"
 }

@@ -45,3 +45,8 @@ test "any amount is shown as its nearest hundredth" (count: Count, divisor: Divi
   expect amount_text(Fraction(count, divisor))
     == if count > 0 and hundredths == 0 { "<0.01" } else { decimal.text(hundredths, 2) }
 }
+
+test "a total may be too large for an Int" {
+  most = Fraction(Int.max_value(), 1)
+  expect amount_text(most.plus(most).plus(Fraction(1, 8))) == "18446744073709551614.13"
+}

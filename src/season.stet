@@ -1,0 +1,106 @@
+// What a rule gives over a season, in which each date is its own draw.
+import time { Date }
+import ./applications { Entry }
+import ./draw { odds_under }
+import ./fraction { Fraction, Weighted, average, total }
+import ./odds { Day, Odds }
+import ./recommend { Standing, gap }
+import ./rules { PartySize, Places, Rule }
+
+pub data DatedDay { date: Date, day: Day }
+
+// The parties that some rule can admit. No rule has a higher cap than the overrun.
+fn admissible(day: Day, overrun: Places) -> [Entry] {
+  day.applications.by_size[..day.sizes_drawn(:overrun(overrun))]
+}
+
+pub fn is_busy(day: Day, overrun: Places) -> Bool {
+  admissible(day, overrun).sum(entry => entry.size * entry.count) > day.quota
+}
+
+// The only days on which the rules can differ, and all that a season's figures are made from.
+pub type BusyDays { pub readonly days: List<DatedDay>, pub readonly overrun: Places }
+
+pub fn BusyDays.among(season: [DatedDay], overrun: Places) -> BusyDays? {
+  days = season.filter(dated => is_busy(dated.day, overrun))
+  if days.is_empty() { none } else { BusyDays { days, overrun } }
+}
+
+// Every size that applied, from the smallest up.
+pub fn BusyDays.sizes(self) -> List<PartySize> {
+  var sizes = @days.flat_map(dated => dated.day.applications.by_size.map(entry => entry.size))
+  sizes.sort()
+  sizes.dedup()
+  sizes
+}
+
+pub fn BusyDays.applied(self, size: PartySize) -> i128 {
+  var parties = i128(0)
+  for dated in @days {
+    applications = dated.day.applications
+    if applications.position_of(size) is some(at) { parties += applications.by_size[at].count }
+  }
+
+  parties
+}
+
+// What one rule gives on one busy day. The gap's weight is the parties that some rule can admit.
+data DailyOdds { date: Date, day: Day, odds: Odds, gap: Weighted }
+
+fn daily_odds(dated: DatedDay, overrun: Places, rule: Rule) -> DailyOdds {
+  counted = admissible(dated.day, overrun)
+  odds = odds_under(dated.day, rule)
+  own_gap = Weighted {
+    value: gap(odds.for_smallest(counted.size)),
+    weight: counted.sum(entry => entry.count),
+  }
+
+  DailyOdds { date: dated.date, day: dated.day, odds, gap: own_gap }
+}
+
+// A size's chance, weighted by its parties, if any applied that day.
+fn DailyOdds.chance_of(self, size: PartySize) -> Weighted? {
+  at = try @day.applications.position_of(size)
+  Weighted { value: @odds.chances[at], weight: @day.applications.by_size[at].count }
+}
+
+// The position of the day with the widest gap, which is the earliest of any that tie.
+fn widest(daily: [DailyOdds]) -> Size {
+  require daily.size > 0
+
+  var best: Size = 0
+  for at, next in daily {
+    if next.gap.value.is_less(daily[best].gap.value) { continue }
+    if daily[best].gap.value.is_less(next.gap.value) or next.date < daily[best].date { best = at }
+  }
+
+  best
+}
+
+pub data SeasonOdds {
+  odds: Odds,  // Its chances are in the order of `BusyDays.sizes`.
+  average_gap: Fraction,
+  widest_gap: Fraction,
+  widest_on: Date,
+}
+
+pub fn season_odds(busy: BusyDays, rule: Rule) -> SeasonOdds {
+  daily = busy.days.map(dated => daily_odds(dated, busy.overrun, rule))
+  widest_day = daily[widest(daily)]
+  SeasonOdds {
+    odds: Odds {
+      rule,
+      chances: busy.sizes().map(size => average(daily.filter_map(one => one.chance_of(size)))),
+      unused: total(daily.map(one => one.odds.unused)),
+      usage: average(daily.map(one => Weighted { value: one.odds.usage, weight: one.day.quota })),
+      over: total(daily.map(one => one.odds.over)),
+    },
+    average_gap: average(daily.map(one => one.gap)),
+    widest_gap: widest_day.gap.value,
+    widest_on: widest_day.date,
+  }
+}
+
+pub fn SeasonOdds.standing(self) -> Standing {
+  Standing { rule: @odds.rule, gap: @average_gap, usage: @odds.usage }
+}

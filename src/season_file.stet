@@ -1,0 +1,135 @@
+// Reads a season from a spreadsheet's CSV export.
+import csv
+import time { Date }
+import unicode
+import ./applications { Applications, Entry }
+import ./odds { Day, Quota }
+import ./season { DatedDay }
+
+pub data Mistake { message: Text }
+
+fn on_line(line: Int, problem: Str) -> Mistake { Mistake { message: "line {line}: {problem}" } }
+
+// One row's cells, without the spaces around them.
+data Cells { line: Int, values: List<Text> }
+
+// Passes over empty rows.
+fn next_cells(edit reader: csv.Reader) -> Cells? {
+  loop {
+    has_row = reader.next() catch e { fail on_line(e.line, "{e.kind.message()}") }
+    if not has_row { return none }
+    values = reader.row.map(cell => copy unicode.trim(cell))
+    if values.any(value => value != "") { return Cells { line: reader.line, values } }
+  }
+}
+
+// Where each column is, and how many there are with the ignored ones.
+data Header { date: Size, size: Size, count: Size?, quota: Size?, width: Size }
+
+fn Header.new(names: [Text]) -> Header {
+  Header {
+    date: required_column(names, "date"),
+    size: required_column(names, "size"),
+    count: column(names, "count"),
+    quota: column(names, "quota"),
+    width: names.size,
+  }
+}
+
+fn column(names: [Text], wanted: Str) -> Size? {
+  if names.count(name => name.equals_no_case_ascii(wanted)) > 1 {
+    fail Mistake { message: "the header has more than one \"{wanted}\" column" }
+  }
+
+  names.find_where(name => name.equals_no_case_ascii(wanted))
+}
+
+fn required_column(names: [Text], wanted: Str) -> Size {
+  column(names, wanted) else fail Mistake { message: "the header has no \"{wanted}\" column" }
+}
+
+data Row { date: Date, entry: Entry, quota: Quota? }
+
+fn Cells.row(self, header: Header) -> Row {
+  if @values.size != header.width {
+    cells = @values.size.with_noun("cell")
+    fail on_line(@line, "the row has {cells}, but the header has {header.width}")
+  }
+
+  date = Date.parse(@values[header.date])
+    else fail @bad_value(header.date, "the date must be a real one, written as YYYY-MM-DD")
+  size = @number(header.size, "size", least: 1)
+  count = if @filled(header.count) is some(at) { @number(at, "count", least: 0) } else { 1 }
+  quota: Quota? = if @filled(header.quota) is some(at) {
+    @number(at, "quota", least: 1)
+  } else {
+    none
+  }
+
+  Row { date, entry: Entry { size, count }, quota }
+}
+
+// An optional column's position, unless the column is absent or its cell is blank.
+fn Cells.filled(self, position: Size?) -> Size? {
+  if @values[try position] == "" { none } else { position }
+}
+
+fn Cells.number(self, at: Size, name: Str, least: Int) -> Int {
+  if @values[at].parse_digits(10) is some(digits) and least <= digits <= Int.max_value() {
+    return Int(digits)
+  }
+
+  fail @bad_value(at, "the {name} must be a whole number of at least {least}")
+}
+
+fn Cells.bad_value(self, at: Size, rule: Str) -> Mistake {
+  on_line(@line, "{rule}, but got \"{@values[at]}\"")
+}
+
+// Fails at the first line that's wrong, in whatever way.
+fn rows_in(contents: [u8]) -> List<Row> {
+  // An export that isn't in UTF-8 can only differ from it in the columns that are ignored.
+  text = csv.repair(contents.utf8_lossy(), ',', csv.Leniency { trim_around_quotes: true })
+  var reader = csv.reader(text, ',')
+  names = next_cells(edit reader) else return []
+  header = Header(names.values)
+
+  var rows = List<Row>(), quotas = Map<Date, Quota>()
+  while next_cells(edit reader) is some(cells) {
+    row = cells.row(header)
+    if row.quota is some(quota) {
+      earlier = quotas.get_or_insert(row.date, quota)
+      if quota != earlier {
+        at = header.quota else panic("a quota comes from its column")
+        fail cells.bad_value(at, "{row.date} already has a quota of {earlier}")
+      }
+    }
+
+    rows.push(row)
+  }
+
+  rows
+}
+
+// Adds up one date's rows. There's no day if they have no parties.
+fn day_from(date: Date, rows: [Row], usual_quota: Quota?) -> DatedDay? {
+  applications = Applications(rows.map(row => row.entry)) catch problem {
+    match problem {
+      :no_parties => return none
+      :too_many_people => fail Mistake { message: "{date} has too many people to count" }
+    }
+  }
+
+  quota = rows.filter_map(row => row.quota).first()
+    else usual_quota
+    else fail Mistake { message: "{date} has no quota, so give it one or add --quota" }
+  DatedDay { date, day: Day { quota, applications } }
+}
+
+// The dates that have parties, from the earliest. `usual_quota` is for those with no quota.
+pub fn read_season(contents: [u8], usual_quota: Quota?) -> List<DatedDay> {
+  by_date = rows_in(contents).group_by(row => row.date)
+  season = by_date.keys().sorted().filter_map(date => day_from(date, by_date[date], usual_quota))
+  if season.is_empty() { fail Mistake { message: "there are no applications" } }
+  season
+}

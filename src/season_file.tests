@@ -1,0 +1,120 @@
+fn days_in(contents: [u8], usual_quota: Quota? = 6) -> List<Text> {
+  read_season(contents, usual_quota).map(dated => {
+    entries = dated.day.applications.by_size.map(entry => "{entry}").join(" ")
+    "{dated.date} -q {dated.day.quota} {entries}"
+  })
+}
+
+fn refusal(contents: [u8], usual_quota: Quota? = 6) -> Text? {
+  _ = read_season(contents, usual_quota) catch mistake { return mistake.message }
+  none
+}
+
+test "a date's rows add up wherever they stand, and its quota may be on any of them" {
+  contents = """
+    date,size,count,quota
+    2027-07-05,4,2,
+    2026-12-31,1,,
+    2027-07-05,9,0,12
+    2027-07-05,2,1,012
+    2027-07-05,4,,
+    """
+  expect days_in(contents) == ["2026-12-31 -q 6 1=1", "2027-07-05 -q 12 2=1 4=3"]
+}
+
+test "a date with no parties is ignored, and needs no quota" {
+  contents = "date,size,count,quota\n2027-07-04,2,0,\n2028-02-29,2,1,5\n"
+  expect days_in(contents, none) == ["2028-02-29 -q 5 2=1"]
+}
+
+test "what a spreadsheet adds makes no difference" {
+  contents = each(
+    "\u{feff}date,size\r\n2027-07-04,2\r\n",
+    "\u{feff}\"SIZE\",\"Date\"\n\"2\",\" 2027-07-04\"",
+    "\n,,,\n date\t, size \n  \n,\n\"\", ,\n \"2027-07-04\" ,2\u{a0}\n",
+    "note,date,,size,,note\n\"a, \"\"b\"\"\nc\",2027-07-04,x,2,,y\n",
+  )
+  expect days_in(contents) == ["2027-07-04 -q 6 2=1"]
+}
+
+test "bytes that aren't UTF-8 only matter in a column that's read" {
+  accent: List<u8> = [0xe9]
+  expect days_in(concat(["name,date,size\nRen", accent, ",2027-07-04,2"]))
+    == ["2027-07-04 -q 6 2=1"]
+  expect refusal(concat(["date,size\n2027-07-04,2", accent]))
+    == "line 2: the size must be a whole number of at least 1, but got \"2\u{fffd}\""
+}
+
+test "a bad date is quoted" {
+  date = each("", "2027-02-29", "2100-02-29", "2027-13-01", "2027-7-4", "7/4/2027")
+  expect refusal("date,size\n{date},2")
+    == "line 2: the date must be a real one, written as YYYY-MM-DD, but got \"{date}\""
+}
+
+test "a bad number is quoted" {
+  (name, least) = each(("size", 1), ("count", 0), ("quota", 1))
+  value = each("{least - 1}", "x", "2.0", "1 2", "9223372036854775808", "99999999999999999999")
+  cells =
+    ["size", "count", "quota"].map(other => copy (if other == name { value[..] } else { "1" }))
+  expect refusal("date,size,count,quota\n2027-07-04,{cells.join(",")}")
+    == "line 2: the {name} must be a whole number of at least {least}, but got \"{value}\""
+}
+
+test "a row needs a size even if it has no parties" {
+  expect refusal("date,size,count\n2027-07-04,,0")
+    == `line 2: the size must be a whole number of at least 1, but got ""`
+}
+
+const bad_rows: List<(Text, Text)> = [
+  ("2027-07-04,x,,", `the size must be a whole number of at least 1, but got "x"`),
+  ("2027-07-04,2,12,", `2027-07-04 already has a quota of 10, but got "12"`),
+  ("2027-07-04,2,10", "the row has 3 cells, but the header has 4"),
+  ("2027-07-04,2,1,000,", "the row has 5 cells, but the header has 4"),
+  (`2027-07-04,"2"2,,`, "there's text after a cell's closing quote"),
+]
+
+test "the first bad line is named, counting empty lines and those inside a cell" {
+  (first, problem) = each(bad_rows)
+  (second, _) = each(bad_rows)
+  lines: List<Text> = [
+    "",
+    "date,size,quota,note",
+    `2027-07-04,2,10,"two`,
+    `lines"`,
+    "",
+    ",,,",
+    first,
+    second,
+  ]
+  expect refusal(lines.join(each("\n", "\r\n"))) == "line 7: {problem}"
+}
+
+test "a quote that's never closed is named where it opens" {
+  expect refusal("date,size\n2027-07-04,\"2\n2027-07-05,2\n") == "line 2: a quote isn't closed"
+}
+
+test "a missing or repeated column is named" {
+  expect refusal("day,size\n") == `the header has no "date" column`
+  expect refusal("date,count\n2027-07-04,2") == `the header has no "size" column`
+  name = each("date", "size", "count", "quota")
+  expect refusal("date,size,count,quota, {name.upper_ascii()}\n")
+    == "the header has more than one \"{name}\" column"
+}
+
+test "the earliest date with no quota or too many people is named, after any bad line" {
+  crowded = "date,size\n2027-07-05,{Int.max_value()}\n2027-07-04,1\n2027-07-05,1\n"
+  expect refusal(crowded) == "2027-07-05 has too many people to count"
+  expect refusal(crowded, none) == "2027-07-04 has no quota, so give it one or add --quota"
+  expect refusal("{crowded}x", none) == "line 5: the row has 1 cell, but the header has 2"
+}
+
+test "a season needs a party" {
+  expect refusal(each("", "date,size\n", "date,size,count\n2027-07-04,2,0\n"))
+    == "there are no applications"
+}
+
+test "a damaged file is read or refused, and never panics" (damage: List<(u8, u8)>) {
+  var contents = copy "date,size,count,quota\r\n2027-07-04,\"2\",3,\r\n2027-07-04,4,,10\r\n".bytes
+  for (at, byte) in damage.first_items(3) { contents[at % contents.size] = byte }
+  expect refusal(contents) != ""
+}

@@ -2,9 +2,9 @@
 import unicode
 import ./fraction { Fraction }
 import ./odds { Day, Odds }
-import ./recommend { Target, day_standings, gap, judged_odds, meets, recommend }
+import ./recommend { Standing, Target, day_standings, gap, judged_odds, meets, recommend }
 import ./rounding { amount_text, percent_text }
-import ./rules { Rule }
+import ./rules { PartySize, Rule }
 
 fn rule_name(rule: Rule) -> Text {
   match rule {
@@ -14,28 +14,22 @@ fn rule_name(rule: Rule) -> Text {
   }
 }
 
-type Unit = chance | people | usage
+pub type Unit = chance | people | usage
 
 // One quantity, with its value under each rule.
-data Measure { label: Text, unit: Unit, values: List<Fraction> }
+pub data Measure { label: Text, unit: Unit, values: List<Fraction> }
 
-fn measures_of(day: Day, compared: [Odds]) -> List<Measure> {
-  var measures = List<Measure>()
-  for index, entry in day.applications.by_size {
-    label = "Party of {entry.size} ({entry.count} applied)"
-    measures.push(Measure {
-      label,
-      unit: :chance,
-      values: compared.map(odds => odds.chances[index]),
-    })
+// `index` is the size's position in the chances.
+pub fn size_measure(compared: [Odds], index: Size, size: PartySize, applied: i128) -> Measure {
+  Measure {
+    label: "Party of {size} ({applied} applied)",
+    unit: :chance,
+    values: compared.map(odds => odds.chances[index]),
   }
+}
 
-  measures + [
-    Measure {
-      label: "Gap between sizes",
-      unit: :chance,
-      values: judged_odds(day, compared).map(gap),
-    },
+pub fn place_measures(compared: [Odds]) -> List<Measure> {
+  [
     Measure {
       label: "Expected unused places",
       unit: :people,
@@ -50,6 +44,17 @@ fn measures_of(day: Day, compared: [Odds]) -> List<Measure> {
   ]
 }
 
+fn measures_of(day: Day, compared: [Odds]) -> List<Measure> {
+  var measures = List<Measure>()
+  for index, entry in day.applications.by_size {
+    measures.push(size_measure(compared, index, entry.size, entry.count))
+  }
+
+  gaps = judged_odds(day, compared).map(gap)
+  measures.push(Measure { label: "Gap between sizes", unit: :chance, values: gaps })
+  measures + place_measures(compared)
+}
+
 fn rounded_text(value: Fraction, unit: Unit, target: Target) -> Text {
   match unit {
     :chance => percent_text(value)
@@ -58,7 +63,14 @@ fn rounded_text(value: Fraction, unit: Unit, target: Target) -> Text {
   }
 }
 
-data Row { label: Text, cells: List<Text> }
+pub data Row { label: Text, cells: List<Text> }
+
+pub fn rounded_rows(measures: [Measure], target: Target) -> List<Row> {
+  measures.map(measure => Row {
+    label: measure.label,
+    cells: measure.values.map(value => rounded_text(value, measure.unit, target)),
+  })
+}
 
 fn table_text(title: Str, compared: [Odds], rows: [Row]) -> Text {
   var lines: List<List<Text>> = [[title] + compared.map(odds => rule_name(odds.rule))]
@@ -69,24 +81,17 @@ fn table_text(title: Str, compared: [Odds], rows: [Row]) -> Text {
   )
 }
 
-fn rounded_table(day: Day, compared: [Odds], target: Target) -> Text {
-  caps = compared.map(odds => "{i128(day.quota) + odds.rule.allowance()}")
-  var rows: List<Row> = [Row { label: "Cap on people", cells: caps }]
-  for measure in measures_of(day, compared) {
-    cells = measure.values.map(value => rounded_text(value, measure.unit, target))
-    rows.push(Row { label: measure.label, cells })
-  }
-
+// These rows, and then whether each rule meets the target.
+pub fn rounded_table(compared: [Odds], rows: [Row], target: Target) -> Text {
   answers = compared.map(odds => copy (if meets(odds.usage, target) { "yes" } else { "no" }))
-  rows.push(Row { label: "Meets the target", cells: answers })
-  table_text("Rule", compared, rows)
+  table_text("Rule", compared, rows + [Row { label: "Meets the target", cells: answers }])
 }
 
 const terminal_width = 80
 
 // On a busy day a fraction has hundreds of digits, and would bury the rest of the report.
-fn exact_values(day: Day, compared: [Odds], shows_long_fractions: Bool) -> Text {
-  rows = measures_of(day, compared).map(measure => Row {
+pub fn exact_values(compared: [Odds], measures: [Measure], shows_long_fractions: Bool) -> Text {
+  rows = measures.map(measure => Row {
     label: measure.label,
     cells: measure.values.map(value => value.exact_text()),
   })
@@ -108,24 +113,24 @@ fn exact_values(day: Day, compared: [Odds], shows_long_fractions: Bool) -> Text 
 }
 
 // A size that only some rules bar has a chance of 0 under them, so their gaps then say little about
-// the other sizes.
-fn warnings(day: Day, compared: [Odds]) -> Text {
+// the other sizes. `when` leads into each sentence.
+pub fn warnings(day: Day, rules: [Rule], when: Str = "") -> Text {
   // There's a warning just when some party is larger than some rule's cap.
   claim (result == "") == every entry in day.applications.by_size {
-    every odds in compared { entry.size <= day.quota + odds.rule.allowance() }
+    every rule in rules { entry.size <= day.quota + rule.allowance() }
   }
 
   var text = ""
   for entry in day.applications.by_size {
-    barring = compared.map(odds => odds.rule).filter(rule => not rule.admits(day.quota, entry.size))
+    barring = rules.filter(rule => not rule.admits(day.quota, entry.size))
     if barring.is_empty() { continue }
-    rules_and_effect = if barring.size == compared.size {
+    rules_and_effect = if barring.size == rules.size {
       "any rule, so it's left out of the gap"
     } else {
       "{barring.map(rule_name).join(" or ")}, and its 0% sets the gap"
     }
 
-    text.add("Warning: a party of {entry.size} can never fit under {rules_and_effect}.\n")
+    text.add("Warning: {when}a party of {entry.size} can never fit under {rules_and_effect}.\n")
   }
 
   text
@@ -137,9 +142,9 @@ fn line_recommending(rule: Rule) -> Text {
   "Recommended: {rule_name(rule)}. No rule that meets the target has a smaller gap.\n"
 }
 
-fn recommendation(day: Day, compared: [Odds], target: Target) -> Text {
-  chosen = recommend(day_standings(day, compared), target) else return line_recommending_none
-  line_recommending(compared[chosen].rule)
+pub fn recommendation(standings: [Standing], target: Target) -> Text {
+  chosen = recommend(standings, target) else return line_recommending_none
+  line_recommending(standings[chosen].rule)
 }
 
 pub fn report(day: Day, compared: [Odds], target: Target, shows_long_fractions: Bool) -> Text {
@@ -156,11 +161,18 @@ pub fn report(day: Day, compared: [Odds], target: Target, shows_long_fractions: 
   parties = day.applications.parties().with_noun("party", "parties")
   people = day.applications.people.with_noun("person", "people")
   places = day.quota.with_noun("place", "places")
+  measures = measures_of(day, compared)
+  rules = compared.map(odds => odds.rule)
+  caps = Row {
+    label: "Cap on people",
+    cells: rules.map(rule => "{i128(day.quota) + rule.allowance()}"),
+  }
+
   sections: List<Text> = [
     "{parties} ({people}) applied for {places}. The usage target is {target}%.\n",
-    rounded_table(day, compared, target),
-    exact_values(day, compared, shows_long_fractions),
-    warnings(day, compared) + recommendation(day, compared, target),
+    rounded_table(compared, [caps] + rounded_rows(measures, target), target),
+    exact_values(compared, measures, shows_long_fractions),
+    warnings(day, rules) + recommendation(day_standings(day, compared), target),
   ]
   sections.join("\n")
 }

@@ -6,21 +6,27 @@ import ./draw { odds_under }
 import ./odds { Day, Quota }
 import ./recommend { Target }
 import ./report { report }
-import ./rules { Places, Rule }
+import ./rules { Places, compared_rules }
+import ./season_file { read_season }
+import ./season_report { season_report }
 
 // Prints each party size's exact chance of a permit when a daily quota is filled in random order.
 // A party that doesn't fit can be skipped, can stop the draw, or can overrun the quota a little.
 // Of the rules that meet the usage target, it recommends the one that treats sizes most alike.
 data Options {
   entries: List<Entry>,  // applications by party size: 4=12 is twelve parties of four
-  quota: Quota,          // how many people may start the trail
-  overrun: Places = 2,   // how many people the overrun rule may admit beyond the quota
-  target: Target = 90,   // the percentage of the quota that a rule has to fill on average
-  exact: Bool,           // print the exact fractions even if they're too long for a table
+  season: cli.File?,  // a CSV of a season's applications, with date, size, count and quota columns
+  quota: Quota?,  // how many people may start the trail, unless the season's file says
+  overrun: Places = 2,  // how many people the overrun rule may admit beyond the quota
+  target: Target = 90,  // the percentage of the quota that a rule has to fill on average
+  exact: Bool,  // print the exact fractions even if they're too long for a table
 }
+  where season is none or entries.is_empty(), "--season takes the place of SIZE=COUNT entries",
+    season is not none or quota is not none, "--quota is needed"
 
 Options is cli.Cli {
   entries as "SIZE=COUNT"
+  season as "--season FILE"
   quota as "-q --quota PEOPLE"
   overrun as "-o --overrun PEOPLE"
   target as "-t --target PERCENT"
@@ -36,12 +42,44 @@ fn naming_bad_entry(mistake: cli.Error) -> cli.Error {
   cli.invalid("permit-odds", system.unquoted_line(message))
 }
 
+fn print(text: Str) -> u8 {
+  io.with_stdout(add => add(text)) catch e {
+    return io.report(1, "permit-odds: the output is incomplete: {e}")
+  }
+
+  0
+}
+
+fn day_report(day: Day, options: Options) -> Text {
+  compared = compared_rules(options.overrun).map(rule => odds_under(day, rule))
+  report(day, compared, options.target, options.exact)
+}
+
+fn run_entries(options: Options) -> u8 {
+  applications = Applications(options.entries) catch problem {
+    return cli.report(cli.invalid("permit-odds", problem.message))
+  }
+
+  quota = options.quota else panic("the options have a season or a quota")
+  print(day_report(Day { quota, applications }, options))
+}
+
+fn run_season(path: Path, options: Options) -> u8 {
+  contents = io.read(path) catch e { return io.report(1, "permit-odds: {e}") }
+  days = read_season(contents, options.quota) catch mistake {
+    return io.report(2, "permit-odds: {system.unquoted_line(mistake.message)}")
+  }
+
+  print(season_report(days, options.overrun, options.target, options.exact))
+}
+
 fn main() -> u8 {
   // It never exits with 0 after failing to write the report.
   claim if io.with_stdout failed _ { result == 1 }
 
   // For any valid day, it prints all of the report and nothing else, unless the write fails.
-  claim Applications.new never returned _
+  claim run_season called
+    or Applications.new never returned _
     or io.with_stdout failed _
     or (result == 0 and any report(_, _, _, _) returned text { io.printed() == text.bytes })
 
@@ -62,16 +100,5 @@ fn main() -> u8 {
   }
 
   options = cli.read<Options>("permit-odds") catch e { return cli.report(naming_bad_entry(e)) }
-  applications = Applications(options.entries) catch problem {
-    return cli.report(cli.invalid("permit-odds", problem.message))
-  }
-
-  day = Day { quota: options.quota, applications }
-  compared =
-    [Rule.skip, Rule.stop, Rule.overrun(options.overrun)].map(rule => odds_under(day, rule))
-  io.with_stdout(add => add(report(day, compared, options.target, options.exact))) catch e {
-    return io.report(1, "permit-odds: the output is incomplete: {e}")
-  }
-
-  0
+  if options.season is some(file) { run_season(file.path(), options) } else { run_entries(options) }
 }

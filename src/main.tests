@@ -4,7 +4,7 @@ import system { FakeEnv, FakeLog, FakeStdout }
 import server/scenarios { CommandResult, run_command }
 import ./report_model { SmallDay, two_places }
 
-fn with_tool(scene: fn()) { scenarios.run(main, autostart: false, scene) }
+pub fn with_tool(scene: fn()) { scenarios.run(main, autostart: false, scene) }
 
 fn expect_line(arguments: Str, line: Str) {
   outcome = run_command(arguments)

@@ -5,6 +5,8 @@ pub type Places = Int where it >= 0
 
 pub type Rule = skip | stop | overrun(Places)
 
+pub fn compared_rules(overrun: Places) -> List<Rule> { [:skip, :stop, :overrun(overrun)] }
+
 // There's no verdict that admits part of a party.
 pub type Verdict = admit | pass_over | end_draw
 

@@ -1,0 +1,206 @@
+// These tests run the real main on a season's file, on a simulated machine.
+import server/scenarios { CommandResult, run_command, write_file }
+import ./main { with_tool }
+
+fn run_on(contents: Str, arguments: Str) -> CommandResult {
+  write_file("season.csv", contents)
+  run_command("--season season.csv {arguments}")
+}
+
+fn expect_season(contents: Str, arguments: Str, expected: Str) {
+  with_tool(() => expect run_on(contents, arguments) == CommandResult { stdout: expected })
+}
+
+fn refused(message: Str) -> CommandResult {
+  CommandResult { exit_code: 2, stderr: "permit-odds: {message}\n" }
+}
+
+test "a season's tables cover its busy days" with scenarios {
+  contents = """
+    date,size
+    2027-07-03,2
+    2027-07-04,4
+    2027-07-03,1
+    2027-07-05,2
+    2027-07-03,4
+    2027-07-04,2
+    2027-07-03,2
+    2027-07-04,3
+    2027-07-05,4
+    2027-07-04,1
+    2027-07-04,2
+    2027-07-06,5
+
+    """
+  expected = """
+    12 parties (32 people) applied on 4 days. The usage target is 90.00%.
+    The figures cover 2 busy days: 9 parties (21 people) for 12 places.
+
+    Rule                          skip        stop   overrun 1
+    Allowed over each day            0           0           1
+    Party of 1 (2 applied)      71.67%      54.17%      60.83%
+    Party of 2 (4 applied)      60.42%      52.50%      62.50%
+    Party of 3 (1 applied)      45.00%      41.67%      51.67%
+    Party of 4 (2 applied)      42.50%      42.50%      56.67%
+    Average daily gap           30.56%      12.04%       6.48%
+    Widest daily gap            41.67%      15.00%      11.67%
+    Widest on               2027-07-04  2027-07-04  2027-07-04
+    Expected unused places        0.98        2.07        0.45
+    Expected people over          0.00        0.00        0.75
+    Expected usage              91.81%      82.78%      96.25%
+    Meets the target               yes          no         yes
+
+    Exact values               skip     stop  overrun 1
+    Party of 1 (2 applied)    43/60    13/24     73/120
+    Party of 2 (4 applied)    29/48    21/40        5/8
+    Party of 3 (1 applied)     9/20     5/12      31/60
+    Party of 4 (2 applied)    17/40    17/40      17/30
+    Average daily gap         11/36   13/108      7/108
+    Widest daily gap           5/12     3/20       7/60
+    Expected unused places    59/60    31/15       9/20
+    Expected people over          0        0        3/4
+    Expected usage          661/720  149/180      77/80
+
+    Recommended: overrun 1. No rule that meets the target has a smaller gap.
+
+    """
+  expect_season(contents, "-q 6 -o 1", expected)
+}
+
+const export_lines: List<Text> = [
+  "\u{feff}Trip, Size ,Quota,DATE,Count",
+  `"Lake loop, north",2,,2027-07-10,3`,
+  ",7,5,2027-07-10,",
+  ",8,,2027-07-10,1",
+  ",,,,",
+  `"The ""high"" route", 8 ,10,2027-07-09,1`,
+  ",2,10,2027-07-09,2",
+  ",1,,2027-07-09,1",
+  ",20,4,2027-07-08,1",
+  ",4,,2027-07-08,1",
+  ",3,,2027-07-11,0",
+  "",
+]
+
+test "a spreadsheet's export, with every day's warnings" with scenarios {
+  expected = """
+    11 parties (58 people) applied on 3 days. The usage target is 80.00%.
+    The figures cover 2 busy days: 9 parties (34 people) for 15 places.
+
+    Rule                          skip        stop   overrun 2
+    Allowed over each day            0           0           2
+    Party of 1 (1 applied)      66.67%      58.33%      58.33%
+    Party of 2 (5 applied)      66.67%      63.33%      71.67%
+    Party of 7 (1 applied)       0.00%       0.00%      25.00%
+    Party of 8 (2 applied)      25.00%      25.00%      37.50%
+    Average daily gap           41.67%      37.50%      33.33%
+    Widest daily gap            66.67%      66.67%      50.00%
+    Widest on               2027-07-10  2027-07-10  2027-07-10
+    Expected unused places        3.67        4.08        1.25
+    Expected people over          0.00        0.00        1.75
+    Expected usage              75.56%      72.78%      91.67%
+    Meets the target                no          no         yes
+
+    Exact values             skip     stop  overrun 2
+    Party of 1 (1 applied)    2/3     7/12       7/12
+    Party of 2 (5 applied)    2/3    19/30      43/60
+    Party of 7 (1 applied)      0        0        1/4
+    Party of 8 (2 applied)    1/4      1/4        3/8
+    Average daily gap        5/12      3/8        1/3
+    Widest daily gap          2/3      2/3        1/2
+    Expected unused places   11/3    49/12        5/4
+    Expected people over        0        0        7/4
+    Expected usage          34/45  131/180      11/12
+
+    Warning: on 2027-07-08, a party of 20 can never fit under any rule, so it's left out of the gap.
+    Warning: on 2027-07-10, a party of 7 can never fit under skip or stop, and its 0% sets the gap.
+    Warning: on 2027-07-10, a party of 8 can never fit under any rule, so it's left out of the gap.
+    Recommended: overrun 2. No rule that meets the target has a smaller gap.
+
+    """
+  expect_season(export_lines.join("\r\n"), "-t 80", expected)
+}
+
+test "the advice goes by the average daily gap, and not by the spread of the season's chances"
+    with scenarios {
+  contents = """
+    date,quota,size,count
+    2027-08-06,6,3,4
+    2027-08-06,6,4,1
+    2027-08-07,12,3,9
+    2027-08-07,12,6,14
+
+    """
+  expected = """
+    28 parties (127 people) applied on 2 days. The usage target is 85.00%.
+    The figures cover 2 busy days: 28 parties (127 people) for 18 places.
+
+    Rule                           skip        stop   overrun 1
+    Allowed over each day             0           0           1
+    Party of 3 (13 applied)      22.89%      18.72%      22.89%
+    Party of 4 (1 applied)       20.00%      20.00%      40.00%
+    Party of 6 (14 applied)       9.37%       9.37%       9.37%
+    Average daily gap             8.43%       4.42%       4.85%
+    Widest daily gap             20.00%      15.00%       5.91%
+    Widest on                2027-08-06  2027-08-06  2027-08-07
+    Expected unused places         0.40        2.02        0.00
+    Expected people over           0.00        0.00        0.40
+    Expected usage               97.78%      88.75%     100.00%
+    Meets the target                yes         yes         yes
+
+    Exact values                   skip         stop   overrun 1
+    Party of 3 (13 applied)  3764/16445   3079/16445  3764/16445
+    Party of 4 (1 applied)          1/5          1/5         2/5
+    Party of 6 (14 applied)    166/1771     166/1771    166/1771
+    Average daily gap          545/6468  5713/129360    157/3234
+    Widest daily gap                1/5         3/20    314/5313
+    Expected unused places          2/5    2561/1265           0
+    Expected people over              0            0         2/5
+    Expected usage                44/45  20209/22770           1
+
+    Recommended: stop. No rule that meets the target has a smaller gap.
+
+    """
+  expect_season(contents, "-q 50 -o 1 -t 85", expected)
+}
+
+test "with no busy day, there are no tables" with scenarios {
+  contents = """
+    date,size,count
+    2028-02-29,2,3
+    2028-02-29,9,1
+    2028-03-01,1,1
+
+    """
+  expected = """
+    5 parties (16 people) applied on 2 days. The usage target is 90.00%.
+
+    Warning: on 2028-02-29, a party of 9 can never fit under any rule, so it's left out of the gap.
+    Recommended: none. No day is busy.
+
+    """
+  expect_season(contents, "-q 6", expected)
+}
+
+test "a mistake about a season is explained, and exits with 2" with scenarios {
+  with_tool(() => {
+    clash =
+      "date,size,quota\n2027-07-03,2,10\n\n2027-07-04,2,12\n2027-07-03,4,12\n2027-07-04,x,12\n"
+    expect run_on(clash, "")
+      == refused(`line 5: 2027-07-03 already has a quota of 10, but got "12"`)
+    expect run_on("date,size,quota\n2027-07-03,2,10\n2027-07-04,2,\n", "")
+      == refused("2027-07-04 has no quota, so give it one or add --quota")
+    expect run_on("date,size\n", "-q 6") == refused("there are no applications")
+    expect run_on("date,size\n2027-07-03,2\n", "-q 6 2=0")
+      == refused("--season takes the place of SIZE=COUNT entries (see --help)")
+  })
+}
+
+test "a file that can't be read is named, and exits with 1" with scenarios {
+  with_tool(() => {
+    expect run_command("--season lost.csv") == CommandResult {
+      exit_code: 1,
+      stderr: "permit-odds: \"lost.csv\": no such file or folder\n",
+    }
+  })
+}

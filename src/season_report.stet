@@ -1,0 +1,73 @@
+// Lays out the comparison of the rules over a season.
+import ./recommend { Target }
+import ./report {
+  Measure, Row, exact_values, place_measures, recommendation, rounded_rows, rounded_table,
+  size_measure, warnings,
+}
+import ./rules { Places, compared_rules }
+import ./season { BusyDays, DatedDay, SeasonOdds, season_odds }
+
+// Each day's number fits in an Int, but their total may not.
+fn total_text(days: [DatedDay], one: Str, many: Str, number: fn(DatedDay) -> Int) -> Text {
+  var total = i128(0)
+  for dated in days { total += number(dated) }
+  "{total.text().with_commas()} {if total == 1 { one } else { many }}"
+}
+
+fn applicants_text(days: [DatedDay]) -> Text {
+  parties = total_text(days, "party", "parties", dated => dated.day.applications.parties())
+  people = total_text(days, "person", "people", dated => dated.day.applications.people)
+  "{parties} ({people})"
+}
+
+fn tables(
+  busy: BusyDays,
+  by_rule: [SeasonOdds],
+  target: Target,
+  shows_long_fractions: Bool,
+) -> Text {
+  compared = by_rule.map(season => season.odds)
+  var fairness = List<Measure>()
+  for index, size in busy.sizes() {
+    fairness.push(size_measure(compared, index, size, busy.applied(size)))
+  }
+
+  average_gaps = by_rule.map(season => season.average_gap)
+  widest_gaps = by_rule.map(season => season.widest_gap)
+  fairness.push(Measure { label: "Average daily gap", unit: :chance, values: average_gaps })
+  fairness.push(Measure { label: "Widest daily gap", unit: :chance, values: widest_gaps })
+  places = place_measures(compared)
+
+  allowances = compared.map(odds => "{odds.rule.allowance()}")
+  rows = [Row { label: "Allowed over each day", cells: allowances }]
+    + rounded_rows(fairness, target)
+    + [Row { label: "Widest on", cells: by_rule.map(season => "{season.widest_on}") }]
+    + rounded_rows(places, target)
+  exact = exact_values(compared, fairness + places, shows_long_fractions)
+  "{rounded_table(compared, rows, target)}\n{exact}"
+}
+
+const line_for_no_busy_day = "Recommended: none. No day is busy.\n"
+
+pub fn season_report(
+  days: [DatedDay],
+  overrun: Places,
+  target: Target,
+  shows_long_fractions: Bool,
+) -> Text {
+  rules = compared_rules(overrun)
+  dates = days.size.with_noun("day")
+  heading = "{applicants_text(days)} applied on {dates}. The usage target is {target}%.\n"
+  warned = days.map(dated => warnings(dated.day, rules, when: "on {dated.date}, ")).join("")
+  busy = BusyDays.among(days, overrun) else return "{heading}\n{warned}{line_for_no_busy_day}"
+
+  by_rule = rules.map(rule => season_odds(busy, rule))
+  busy_dates = busy.days.size.with_noun("busy day")
+  places = total_text(busy.days, "place", "places", dated => dated.day.quota)
+  sections: List<Text> = [
+    "{heading}The figures cover {busy_dates}: {applicants_text(busy.days)} for {places}.\n",
+    tables(busy, by_rule, target, shows_long_fractions),
+    warned + recommendation(by_rule.map(season => season.standing()), target),
+  ]
+  sections.join("\n")
+}

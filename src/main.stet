@@ -33,6 +33,26 @@ Options is cli.Cli {
   exact as "-e --exact"
 }
 
+// The options of a run without --season, with their values unchecked.
+data DayOptions { entries: List<Text>, quota: Text, overrun: Text?, target: Text?, exact: Bool }
+
+DayOptions is cli.Cli {
+  entries as "SIZE=COUNT"
+  quota as "-q --quota"
+  overrun as "-o --overrun"
+  target as "-t --target"
+  exact as "-e --exact"
+}
+
+// A missing quota is reported before a bad value, though Options checks its values first.
+fn missing_quota() -> cli.Error? {
+  _ = cli.parse<DayOptions>("permit-odds", Env.args().map(word => word[..])) catch mistake {
+    if mistake.reason is :missing_option { return mistake }
+  }
+
+  none
+}
+
 // The message for a bad entry only says SIZE=COUNT, which could be any of them.
 fn naming_bad_entry(mistake: cli.Error) -> cli.Error {
   if mistake.reason is not :invalid or mistake.name != "SIZE=COUNT" { return mistake }
@@ -99,6 +119,9 @@ fn main() -> u8 {
     }
   }
 
-  options = cli.read<Options>("permit-odds") catch e { return cli.report(naming_bad_entry(e)) }
+  options = cli.read<Options>("permit-odds") catch e {
+    return cli.report(missing_quota() else naming_bad_entry(e))
+  }
+
   if options.season is some(file) { run_season(file.path(), options) } else { run_entries(options) }
 }

@@ -421,6 +421,16 @@ test "a mistake is explained, and exits with 2" with scenarios {
   })
 }
 
+test "a missing quota is reported before a bad value, unless there's a season" with scenarios {
+  with_tool(() => {
+    for mistake in ["4-3", "-o x 1=1", "-t 200 1=1"] {
+      expect_refusal(mistake, "--quota is needed")
+    }
+
+    expect_refusal("--season s.csv -t 200", "--target: must be a percentage from 0 to 100")
+  })
+}
+
 test "the first mistyped entry is quoted" with scenarios {
   with_tool(() => {
     expect_bad_entry("-q 10 1=5 2=5 4-3 6=1", "4-3")

@@ -1,6 +1,7 @@
 import cli
 import io
 import system
+import time { Date }
 import ./applications { Applications, Entry, parties_of_size }
 import ./draw { odds_under }
 import ./odds { Day, Quota }
@@ -15,18 +16,21 @@ import ./season_report { season_report }
 // Of the rules that meet the usage target, it recommends the one that treats sizes most alike.
 data Options {
   entries: List<Entry>,  // applications by party size: 4=12 is twelve parties of four
-  season: cli.File?,  // a CSV of a season's applications, with date, size, count and quota columns
-  quota: Quota?,  // how many people may start the trail, unless the season's file says
-  overrun: Places = 2,  // how many people the overrun rule may admit beyond the quota
-  target: Target = 90,  // the percentage of the quota that a rule has to fill on average
-  exact: Bool,  // print the exact fractions even if they're too long for a table
+  season: cli.File?,     // a season's applications, as a CSV of date, size, count and quota
+  day: Date?,            // report on just this date of the season
+  quota: Quota?,         // how many people may start the trail, unless the season's file says
+  overrun: Places = 2,   // how many people the overrun rule may admit beyond the quota
+  target: Target = 90,   // the percentage of the quota that a rule has to fill on average
+  exact: Bool,           // print the exact fractions even if they're too long for a table
 }
   where season is none or entries.is_empty(), "--season takes the place of SIZE=COUNT entries",
+    season is not none or day is none, "--day needs --season",
     season is not none or quota is not none, "--quota is needed"
 
 Options is cli.Cli {
   entries as "SIZE=COUNT"
   season as "--season FILE"
+  day as "--day DATE"
   quota as "-q --quota PEOPLE"
   overrun as "-o --overrun PEOPLE"
   target as "-t --target PERCENT"
@@ -53,12 +57,20 @@ fn missing_quota() -> cli.Error? {
   none
 }
 
-// The message for a bad entry only says SIZE=COUNT, which could be any of them.
-fn naming_bad_entry(mistake: cli.Error) -> cli.Error {
-  if mistake.reason is not :invalid or mistake.name != "SIZE=COUNT" { return mistake }
+// The message for a bad entry only says SIZE=COUNT, which could be any of them. That for a
+// bad --day leaves out the date.
+fn naming_bad_value(mistake: cli.Error) -> cli.Error {
+  if mistake.reason is not :invalid { return mistake }
+  rule = if mistake.name == "SIZE=COUNT" {
+    "SIZE=COUNT {Entry.misfit}"
+  } else if mistake.name == "--day" {
+    "--day {Date.misfit}"
+  } else {
+    return mistake
+  }
 
   position = mistake.position else panic("an invalid value has a position")
-  message = "SIZE=COUNT {Entry.misfit}, but got \"{Env.args()[position]}\""
+  message = "{rule}, but got \"{Env.args()[position]}\""
   cli.invalid("permit-odds", system.unquoted_line(message))
 }
 
@@ -90,7 +102,11 @@ fn run_season(path: Path, options: Options) -> u8 {
     return io.report(2, "permit-odds: {system.unquoted_line(mistake.message)}")
   }
 
-  print(season_report(days, options.overrun, options.target, options.exact))
+  date = options.day
+    else return print(season_report(days, options.overrun, options.target, options.exact))
+  chosen = days.first_where(dated => dated.date == date)
+    else return io.report(2, "permit-odds: there are no applications for {date}")
+  print(day_report(chosen.day, options))
 }
 
 fn main() -> u8 {
@@ -120,7 +136,7 @@ fn main() -> u8 {
   }
 
   options = cli.read<Options>("permit-odds") catch e {
-    return cli.report(missing_quota() else naming_bad_entry(e))
+    return cli.report(missing_quota() else naming_bad_value(e))
   }
 
   if options.season is some(file) { run_season(file.path(), options) } else { run_entries(options) }

@@ -204,3 +204,49 @@ test "a file that can't be read is named, and exits with 1" with scenarios {
     }
   })
 }
+
+test "--day prints that day's own report" with scenarios {
+  expected = """
+    4 parties (13 people) applied for 10 places. The usage target is 80.00%.
+
+    Rule                      skip    stop  overrun 2
+    Cap on people               10      10         12
+    Party of 1 (1 applied)  66.67%  58.33%     58.33%
+    Party of 2 (2 applied)  66.67%  58.33%     66.67%
+    Party of 8 (1 applied)  50.00%  50.00%     75.00%
+    Gap between sizes       16.67%   8.33%     16.67%
+    Expected unused places    2.67    3.08       1.25
+    Expected people over      0.00    0.00       0.50
+    Expected usage          73.33%  69.17%     87.50%
+    Meets the target            no      no        yes
+
+    Exact values             skip    stop  overrun 2
+    Party of 1 (1 applied)    2/3    7/12       7/12
+    Party of 2 (2 applied)    2/3    7/12        2/3
+    Party of 8 (1 applied)    1/2     1/2        3/4
+    Gap between sizes         1/6    1/12        1/6
+    Expected unused places    8/3   37/12        5/4
+    Expected people over        0       0        1/2
+    Expected usage          11/15  83/120        7/8
+
+    Recommended: overrun 2. No rule that meets the target has a smaller gap.
+
+    """
+  expect_season(export_lines.join("\r\n"), "--day 2027-07-09 -q 3 -t 80", expected)
+}
+
+test "--day needs a valid season, with parties on that date" with scenarios {
+  with_tool(() => {
+    expect run_on("date,size\n2027-02-28,2\n2027-02-29,4\n", "-q 6 --day 2027-02-28")
+      == refused(`line 3: the date must be a real one, written as YYYY-MM-DD, but got "2027-02-29"`)
+    expect run_on("date,size,quota\n2027-07-03,2,10\n2027-07-04,2,\n", "--day 2027-07-03")
+      == refused("2027-07-04 has no quota, so give it one or add --quota")
+    expect run_on(export_lines.join("\n"), "--day 2027-07-11")
+      == refused("there are no applications for 2027-07-11")
+    expect run_on(export_lines.join("\n"), "--day 2027-02-29")
+      == refused(`--day must be a date, such as 2026-01-02, but got "2027-02-29" (see --help)`)
+    for rest in ["", "-q 6 2=1"] {
+      expect run_command("--day 2027-07-03 {rest}") == refused("--day needs --season (see --help)")
+    }
+  })
+}

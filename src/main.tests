@@ -60,11 +60,11 @@ test "the whole report, however the applications are ordered or split" with scen
   })
 }
 
-type SmallSize = Int where 1 <= it <= 9
-type SmallQuota = Int where 1 <= it <= 16
-type SmallOverrun = Int where 0 <= it <= 4
-type FewParties = List<SmallSize> where 1 <= it.size <= 5
-type Hundredths = Int where 0 <= it <= 10_000
+pub type SmallSize = Int where 1 <= it <= 9
+pub type SmallQuota = Int where 1 <= it <= 16
+pub type SmallOverrun = Int where 0 <= it <= 4
+pub type FewParties = List<SmallSize> where 1 <= it.size <= 5
+pub type Hundredths = Int where 0 <= it <= 10_000
 
 fn expect_models_report(day: SmallDay, target: Int) {
   entries = day.parties.map(size => "{size}=1").join(" ")
@@ -377,7 +377,7 @@ fn lines_up_to(cap: Int, arguments: Str) -> List<Text> {
   lines
 }
 
-type Excess = Int where 1 <= it <= 30
+pub type Excess = Int where 1 <= it <= 30
 type OversizedCount = Int where 1 <= it <= 1000
 type Oversized = List<(Excess, OversizedCount)> where 1 <= it.size <= 3
 

@@ -3,29 +3,29 @@
 import ./models { try_every_order }
 import ./rules { Rule }
 
-data Ratio { top: Int, bottom: Int }
+pub data Ratio { top: Int, bottom: Int }
 
-fn Ratio.exact(self) -> Text {
+pub fn Ratio.exact(self) -> Text {
   common = @top.gcd(@bottom)
   if common == @bottom { "{@top / common}" } else { "{@top / common}/{@bottom / common}" }
 }
 
-fn Ratio.nearest(self, parts: Int) -> Int { (2 * parts * @top + @bottom) / (2 * @bottom) }
+pub fn Ratio.nearest(self, parts: Int) -> Int { (2 * parts * @top + @bottom) / (2 * @bottom) }
 
 // A target is in hundredths of a percent.
-fn Ratio.reaches(self, target: Int) -> Bool { @top * 10_000 >= target * @bottom }
+pub fn Ratio.reaches(self, target: Int) -> Bool { @top * 10_000 >= target * @bottom }
 
 pub fn two_places(hundredths: Int) -> Text { "{hundredths / 100}.{(hundredths % 100).zero_pad(2)}" }
 
 // A small day has too few orders for a value to be within 0.01% of nothing or of certainty.
-fn Ratio.percent(self) -> Text { "{two_places(@nearest(10_000))}%" }
+pub fn Ratio.percent(self) -> Text { "{two_places(@nearest(10_000))}%" }
 
-fn Ratio.amount(self) -> Text {
+pub fn Ratio.amount(self) -> Text {
   if @top > 0 and @nearest(100) == 0 { "<0.01" } else { two_places(@nearest(100)) }
 }
 
 // What one rule gives. The chances are for each size, from the smallest up.
-data Column {
+pub data Column {
   name: Text,
   cap: Int,
   chances: List<Ratio>,
@@ -37,7 +37,7 @@ data Column {
 
 pub data SmallDay { quota: Int, overrun: Int, parties: List<Int> }
 
-fn SmallDay.sizes(self) -> List<Int> { Set.of(@parties).keys().sorted() }
+pub fn SmallDay.sizes(self) -> List<Int> { Set.of(@parties).keys().sorted() }
 
 fn SmallDay.column(self, name: Str, rule: Rule, cap: Int) -> Column {
   totals = try_every_order(rule, @quota, @parties)
@@ -56,7 +56,7 @@ fn SmallDay.column(self, name: Str, rule: Rule, cap: Int) -> Column {
   }
 }
 
-fn SmallDay.columns(self) -> List<Column> {
+pub fn SmallDay.columns(self) -> List<Column> {
   [
     @column("skip", :skip, @quota),
     @column("stop", :stop, @quota),
@@ -71,11 +71,11 @@ pub fn SmallDay.percentages(self) -> List<Int> {
     .map(share => share.nearest(10_000))
 }
 
-fn row(label: Str, columns: [Column], cell: fn(Column) -> Text) -> List<Text> {
+pub fn row(label: Str, columns: [Column], cell: fn(Column) -> Text) -> List<Text> {
   [label] + columns.map(cell)
 }
 
-fn laid_out(rows: [List<Text>]) -> Text {
+pub fn laid_out(rows: [List<Text>]) -> Text {
   var text = ""
   for cells in rows {
     for at, cell in cells {
@@ -121,13 +121,13 @@ fn SmallDay.tables(self, columns: [Column], target: Int) -> Text {
   "{laid_out(rounded)}\n{laid_out(exact)}\n"
 }
 
-fn usage_cell(usage: Ratio, target: Int) -> Text {
+pub fn usage_cell(usage: Ratio, target: Int) -> Text {
   if usage.nearest(10_000) >= target and not usage.reaches(target) { return "<{usage.percent()}" }
   usage.percent()
 }
 
 // These go by who never won in any order, and not by the caps.
-fn SmallDay.warnings(self, columns: [Column]) -> Text {
+pub fn SmallDay.warnings(self, columns: [Column]) -> Text {
   var text = ""
   for at, size in @sizes() {
     if columns[0].chances[at].top > 0 { continue }
@@ -145,7 +145,7 @@ fn SmallDay.warnings(self, columns: [Column]) -> Text {
 }
 
 // Every column's gap has the same denominator, and so has its usage. The sort is stable.
-fn advice(columns: [Column], target: Int) -> Text {
+pub fn advice(columns: [Column], target: Int) -> Text {
   ranked = columns
     .filter(column => column.usage.reaches(target))
     .sorted_by(column => (column.gap.top, column.cap, -column.usage.top))
@@ -153,7 +153,7 @@ fn advice(columns: [Column], target: Int) -> Text {
   "Recommended: {best.name}. No rule that meets the target has a smaller gap.\n"
 }
 
-fn counted(count: Int, one: Str, many: Str) -> Text {
+pub fn counted(count: Int, one: Str, many: Str) -> Text {
   "{count} {if count == 1 { one } else { many }}"
 }
 

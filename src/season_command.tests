@@ -1,6 +1,9 @@
 // These tests run the real main on a season's file, on a simulated machine.
+import random
 import server/scenarios { CommandResult, run_command, write_file }
-import ./main { with_tool }
+import ./main { Excess, FewParties, Hundredths, SmallOverrun, SmallQuota, with_tool }
+import ./report_model { SmallDay, two_places }
+import ./season_model { SmallSeason }
 
 fn run_on(contents: Str, arguments: Str) -> CommandResult {
   write_file("season.csv", contents)
@@ -248,5 +251,110 @@ test "--day needs a valid season, with parties on that date" with scenarios {
     for rest in ["", "-q 6 2=1"] {
       expect run_command("--day 2027-07-03 {rest}") == refused("--day needs --season (see --help)")
     }
+  })
+}
+
+type FewDays = List<(SmallQuota, FewParties)> where 1 <= it.size <= 4
+
+// The dates are two apart, so that others can be put among them.
+fn small_season(days: FewDays, overrun: Int) -> SmallSeason {
+  var by_date = Map<Text, SmallDay>()
+  for index, (quota, parties) in days {
+    by_date["2027-07-1{2 * index + 1}"] = SmallDay {
+      quota,
+      overrun,
+      parties: parties.map(size => Int(size)),
+    }
+  }
+
+  SmallSeason { by_date }
+}
+
+// Each party has a row, and each date's quota is on just one of them.
+fn rows_of(season: SmallSeason) -> List<Text> {
+  var rows = List<Text>()
+  for date, day in season.by_date {
+    rows.push("{date},{day.parties[0]},{day.quota}")
+    for size in day.parties[1..] { rows.push("{date},{size},") }
+  }
+
+  rows
+}
+
+fn shuffled_file(take rows: List<Text>, seed: u8) -> Text {
+  var generator = random.new(seed)
+  generator.shuffle(edit rows)
+  "date,size,quota\n{rows.join("\n")}"
+}
+
+test "the whole report is the model's, in any order of the rows, and so is each day's" (
+  days: FewDays,
+  overrun: SmallOverrun,
+  target: Hundredths,
+  seed: u8,
+) with scenarios {
+  season = small_season(days, overrun)
+  contents = shuffled_file(rows_of(season), seed)
+  with_tool(() => {
+    for tried in Set.of([Int(target)] + season.usages()) {
+      expect run_on(contents, "-o {overrun} -t {two_places(tried)}")
+        == CommandResult { stdout: season.report(tried) }
+    }
+
+    for date, day in season.by_date {
+      expect run_on(contents, "-o {overrun} -t {two_places(target)} --day {date}")
+        == CommandResult { stdout: day.report(target) }
+    }
+  })
+}
+
+// The report's lines without their padding, less the heading and the warnings.
+fn tables_and_advice(outcome: CommandResult) -> List<Text> {
+  expect outcome.exit_code == 0
+  body = outcome.stdout.cut_text("\n\n").1 else panic("a blank line follows the heading")
+  body.lines()
+    .filter(line => not line.starts_with("Warning"))
+    .map(line => line.words().list().join(" "))
+}
+
+test "quiet days change neither the tables nor the advice, and oversized parties only their rows" (
+  days: FewDays,
+  overrun: SmallOverrun,
+  target: Hundredths,
+  quiet: FewParties,
+  excess: Excess,
+  seed: u8,
+) with scenarios {
+  season = small_season(days, overrun)
+  quiet_rows = quiet.map(size => "2027-07-1{2 * (seed % 5)},{size},{quiet.sum()}")
+  oversized_rows = season.by_date.map((date, day) => "{date},{day.quota + overrun + excess},")
+    + ["2027-07-01,{1 + overrun + excess},1"]
+  arguments = "-o {overrun} -t {two_places(target)}"
+  with_tool(() => {
+    [plain, with_quiet, with_oversized] = [List<Text>(), quiet_rows, oversized_rows].map(
+      added => tables_and_advice(run_on(shuffled_file(rows_of(season) + added, seed), arguments))
+    ) else panic("there are three runs")
+    expect with_quiet == plain
+    expect with_oversized.filter(line => not line.starts_with("Party of"))
+      == plain.filter(line => not line.starts_with("Party of"))
+  })
+}
+
+test "each day has its own limits, so a season's totals may be too large for an Int"
+    with scenarios {
+  most = Int.max_value()
+  crowds = [1, 2, 3].map(day => "2027-07-0{day},1,{most},1\n").join("")
+  giants = [1, 2, 3].map(day => "2027-08-0{day},{most},1,{most - 1}\n").join("")
+  with_tool(() => {
+    outcome = run_on("date,size,count,quota\n{crowds}{giants}", "--exact")
+    expect outcome.stdout.lines()[1]
+      == "The figures cover 6 busy days: 27,670,116,110,564,327,424 parties "
+        + "(55,340,232,221,128,654,842 people) for 27,670,116,110,564,327,421 places."
+
+    lines = tables_and_advice(outcome)
+    expect lines.has("Party of 1 (27670116110564327421 applied) <0.01% <0.01% <0.01%")
+    expect lines.has("Expected unused places 27670116110564327418.00 27670116110564327418.00 0.00")
+    expect lines.has("Expected usage, skip: 1/{most}")
+    expect lines.count(line => line.starts_with("Widest on")) == 1
   })
 }

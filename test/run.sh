@@ -25,5 +25,19 @@ code=0
 test "$code" = 1
 grep -q '^permit-odds: the output is incomplete' err
 
+# A season's file may be in another folder.
+mkdir exports work
+printf 'date,size,count\n2027-07-04,2,2\n2027-07-04,3,1\n' > exports/season.csv
+(cd work && "$PROGRAM" --season ../exports/season.csv --quota 4) > out
+grep -q '^Party of 2 (2 applied) *2/3 *1/2 *2/3$' out
+
+for unreadable in lost.csv lost/season.csv exports; do
+  code=0
+  "$PROGRAM" --season "$unreadable" > out 2> err || code=$?
+  test "$code" = 1
+  test ! -s out
+  grep -q "$unreadable" err
+done
+
 "$PROGRAM" --help > out
 grep -q 'SIZE=COUNT' out

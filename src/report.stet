@@ -89,8 +89,18 @@ pub fn rounded_table(compared: [Odds], rows: [Row], target: Target) -> Text {
 
 const terminal_width = 80
 
+const line_for_long_fractions =
+  "These are rounded from exact fractions, which are long. Add --exact to see them.\n"
+
+fn has_long_fraction(measure: Measure) -> Bool {
+  measure.values.any(value => value.exact_text().size > terminal_width)
+}
+
 // On a busy day a fraction has hundreds of digits, and would bury the rest of the report.
 pub fn exact_values(compared: [Odds], measures: [Measure], shows_long_fractions: Bool) -> Text {
+  // Reducing all of a season's fractions can take longer than its draws, so stop at a long one.
+  if not shows_long_fractions and measures.any(has_long_fraction) { return line_for_long_fractions }
+
   rows = measures.map(measure => Row {
     label: measure.label,
     cells: measure.values.map(value => value.exact_text()),
@@ -98,9 +108,7 @@ pub fn exact_values(compared: [Odds], measures: [Measure], shows_long_fractions:
 
   as_table = table_text("Exact values", compared, rows)
   if as_table.lines().all(line => line.size <= terminal_width) { return as_table }
-  if not shows_long_fractions {
-    return "These are rounded from exact fractions, which are long. Add --exact to see them.\n"
-  }
+  if not shows_long_fractions { return line_for_long_fractions }
 
   var text = "Exact values\n"
   for row in rows {

@@ -7,7 +7,7 @@ import ./draw { odds_under }
 import ./odds { Day, Quota }
 import ./recommend { Target }
 import ./report { report }
-import ./rules { Places, compared_rules }
+import ./rules { Places }
 import ./season_file { read_season }
 import ./season_report { season_report }
 
@@ -83,7 +83,11 @@ fn print(text: Str) -> u8 {
 }
 
 fn day_report(day: Day, options: Options) -> Text {
-  compared = compared_rules(options.overrun).map(rule => odds_under(day, rule))
+  compared = [
+    odds_under(day, :skip),
+    odds_under(day, :stop),
+    odds_under(day, :overrun(options.overrun)),
+  ]
   report(day, compared, options.target, options.exact)
 }
 
@@ -113,6 +117,9 @@ fn main() -> u8 {
   // It never exits with 0 after failing to write the report.
   claim if io.with_stdout failed _ { result == 1 }
 
+  // Any other failure prints nothing.
+  claim result == 0 or io.with_stdout failed _ or io.printed() == "".bytes
+
   // For any valid day, it prints all of the report and nothing else, unless the write fails.
   claim run_season called
     or Applications.new never returned _
@@ -122,10 +129,15 @@ fn main() -> u8 {
   // The report is of all three rules, for the day and the target that the ranger gave.
   claim before report(day, compared, target, exact) {
     any cli.read<Options>(_, _, _, _, _) returned options {
-      day.quota == options.quota
-        and (every size: Int {
+      (if options.season is none {
+        day.quota == options.quota and every size: Int {
           parties_of_size(day.applications.by_size, size) == parties_of_size(options.entries, size)
-        })
+        }
+      } else {
+        any read_season(_, _) returned days {
+          any dated in days { dated.date == options.day and dated.day == day }
+        }
+      })
         and target == options.target
         and exact == options.exact
         and compared.size == 3
@@ -134,6 +146,23 @@ fn main() -> u8 {
         and compared[2] == odds_under(day, :overrun(options.overrun))
     }
   }
+
+  // A season is read from the file, with the ranger's quota, and reported on as the ranger asked.
+  claim before read_season(contents, usual_quota) {
+    (any io.read(_, _) returned in_file { contents == in_file })
+      and any cli.read<Options>(_, _, _, _, _) returned options { usual_quota == options.quota }
+  }
+
+  claim before season_report(days, overrun, target, exact) {
+    (any read_season(_, _) returned in_file { days == in_file })
+      and any cli.read<Options>(_, _, _, _, _) returned options {
+        overrun == options.overrun and target == options.target and exact == options.exact
+      }
+  }
+
+  claim season_report never called
+    or io.with_stdout failed _
+    or (result == 0 and any season_report(_, _, _, _) returned text { io.printed() == text.bytes })
 
   options = cli.read<Options>("permit-odds") catch e {
     return cli.report(missing_quota() else naming_bad_value(e))

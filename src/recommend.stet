@@ -70,8 +70,6 @@ pub fn gap(odds: Odds) -> Fraction {
 pub data Standing { rule: Rule, gap: Fraction, usage: Fraction }
 
 pub fn standing(odds: Odds) -> Standing {
-  claim result == Standing { rule: odds.rule, gap: gap(odds), usage: odds.usage }
-
   Standing { rule: odds.rule, gap: gap(odds), usage: odds.usage }
 }
 

@@ -72,27 +72,64 @@ pub fn Fraction.plus(self, other: Fraction) -> Fraction {
   }
 }
 
+// A sum of fractions as it's done by hand, over the product of their denominators.
+pub spec fn sum_denominator(values: [Fraction]) -> Int {
+  claim result > 0
+
+  last = values.last() else return 1
+  sum_denominator(values[..values.size - 1]) * last.denominator.value()
+}
+
+pub spec fn sum_numerator(values: [Fraction]) -> Int {
+  last = values.last() else return 0
+  rest = values[..values.size - 1]
+  sum_numerator(rest) * last.denominator.value() + last.numerator.value() * sum_denominator(rest)
+}
+
 pub fn total(values: [Fraction]) -> Fraction {
+  claim has_value(result, sum_numerator(values), sum_denominator(values))
+
   var sum = Fraction(0, 1)
-  for value in values { sum = sum.plus(value) }
+  for done, value in values {
+    invariant has_value(sum, sum_numerator(values[..done]), sum_denominator(values[..done]))
+
+    sum = sum.plus(value)
+  }
+
   sum
 }
 
 pub data Weighted { value: Fraction, weight: Int } where weight > 0
 
 fn Weighted.product(self) -> Fraction {
+  claim result.numerator.value() == @value.numerator.value() * @weight
+  claim result.denominator == @value.denominator
+
   Fraction { ..@value, numerator: @value.numerator.mul(natural(@weight)) }
 }
 
+pub spec fn is_equal(a: Fraction, b: Fraction) -> Bool { at_most(a, b) and at_most(b, a) }
+
 pub fn average(terms: [Weighted]) -> Fraction {
   require terms.size > 0
+  claim if terms.map(term => term.product()) returns products {
+    has_value(
+      result,
+      sum_numerator(products),
+      sum_denominator(products) * terms.sum(term => term.weight),
+    )
+  }
 
-  var sum = Fraction(0, 1), weights = Nat.zero()
-  for term in terms {
-    sum = sum.plus(term.product())
+  claim if terms.size == 1 { is_equal(result, terms[0].value) }
+
+  var weights = Nat.zero()
+  for done, term in terms {
+    invariant weights.value() == terms[..done].sum(earlier => earlier.weight)
+
     weights = weights.add(natural(term.weight))
   }
 
+  sum = total(terms.map(term => term.product()))
   Fraction { ..sum, denominator: sum.denominator.mul(weights) }
 }
 

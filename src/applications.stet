@@ -86,6 +86,12 @@ pub fn Applications.smallest(self, sizes: Size) -> Applications? {
 pub fn Applications.parties(self) -> Int { @by_size.sum(entry => entry.count) }
 
 pub fn Applications.position_of(self, size: PartySize) -> Size? {
+  claim if result is some(at) {
+    at < @by_size.size and @by_size[at].size == size
+  } else {
+    every entry in @by_size { entry.size != size }
+  }
+
   at = @by_size.partition_point(entry => entry.size < size)
   if at < @by_size.size and @by_size[at].size == size { at } else { none }
 }

@@ -1,5 +1,5 @@
 // Chooses among the rules. Everything here is compared exactly.
-import ./fraction { Fraction, at_most, at_most_is_transitive, is_difference }
+import ./fraction { Fraction, at_most, at_most_is_transitive, is_difference, is_equal }
 import ./odds { Day, Odds }
 import ./rules { Rule }
 
@@ -80,8 +80,12 @@ pub fn day_standings(day: Day, compared: [Odds]) -> List<Standing> {
   judged_odds(day, compared).map(standing)
 }
 
+spec fn reaches(usage: Fraction, target: Target) -> Bool {
+  usage.numerator.value() * 10_000 >= target.units * usage.denominator.value()
+}
+
 pub fn meets(usage: Fraction, target: Target) -> Bool {
-  claim result == (usage.numerator.value() * 10_000 >= target.units * usage.denominator.value())
+  claim result == reaches(usage, target)
 
   not usage.is_less(Fraction(target.units, 10_000))
 }
@@ -125,41 +129,59 @@ fn is_better(own: Standing, other: Standing) -> Bool {
 
 // Returns the position of the recommended rule, which is the first of any that are alike.
 pub fn recommend(candidates: [Standing], target: Target) -> Size? {
-  claim (result is none) == every other in candidates { not meets(other.usage, target) }
+  claim (result is none) == every other in candidates { not reaches(other.usage, target) }
   claim if result is some(chosen) {
-    chosen < candidates.size and meets(candidates[chosen].usage, target)
+    chosen < candidates.size and reaches(candidates[chosen].usage, target)
   }
 
   claim if result is some(chosen) {
     every other in candidates {
-      if meets(other.usage, target) { at_most(candidates[chosen].gap, other.gap) }
+      if reaches(other.usage, target) { at_most(candidates[chosen].gap, other.gap) }
     }
   }
 
   // No rule that meets the target would beat it on a tie.
   claim if result is some(chosen) {
     every other in candidates {
-      if meets(other.usage, target) { is_as_good(candidates[chosen], other) }
+      if reaches(other.usage, target) { is_as_good(candidates[chosen], other) }
+    }
+  }
+
+  // No earlier rule that meets the target is as good.
+  claim if result is some(chosen) {
+    every i in 0..chosen {
+      if reaches(candidates[i].usage, target) { not is_as_good(candidates[i], candidates[chosen]) }
     }
   }
 
   var best: Size? = none
   for at, candidate in candidates {
     invariant if best is some(chosen) {
-      chosen < at and meets(candidates[chosen].usage, target) and every i in 0..at {
-        if meets(candidates[i].usage, target) { is_as_good(candidates[chosen], candidates[i]) }
+      chosen < at and reaches(candidates[chosen].usage, target) and every i in 0..at {
+        if reaches(candidates[i].usage, target) { is_as_good(candidates[chosen], candidates[i]) }
       }
     } else {
-      every i in 0..at { not meets(candidates[i].usage, target) }
+      every i in 0..at { not reaches(candidates[i].usage, target) }
+    }
+
+    invariant if best is some(chosen) {
+      every i in 0..chosen {
+        if reaches(candidates[i].usage, target) {
+          not is_as_good(candidates[i], candidates[chosen])
+        }
+      }
     }
 
     if not meets(candidate.usage, target) { continue }
     if best is some(chosen) {
       if not is_better(candidate, candidates[chosen]) { continue }
       prove every i in 0..at {
-        if meets(candidates[i].usage, target) { is_as_good(candidate, candidates[i]) }
+        if reaches(candidates[i].usage, target) {
+          is_as_good(candidate, candidates[i]) and not is_as_good(candidates[i], candidate)
+        }
       } by {
         as_good_is_transitive(candidate, candidates[chosen], candidates[i])
+        as_good_is_transitive(candidates[chosen], candidates[i], candidate)
       }
     }
 
@@ -167,4 +189,28 @@ pub fn recommend(candidates: [Standing], target: Target) -> Size? {
   }
 
   best
+}
+
+// Whether they differ only in the terms that their fractions are written in.
+pub spec fn stands_alike(own: Standing, other: Standing) -> Bool {
+  own.rule == other.rule and is_equal(own.gap, other.gap) and is_equal(own.usage, other.usage)
+}
+
+pub proof fn only_values_decide(ours: [Standing], theirs: [Standing], target: Target) {
+  require ours.size == theirs.size, every at, own in ours { stands_alike(own, theirs[at]) }
+  claim recommend(ours, target) == recommend(theirs, target)
+
+  prove every at, own in ours {
+    reaches(own.usage, target) == reaches(theirs[at].usage, target)
+  }
+
+  prove every at, own in ours { is_as_good(own, theirs[at]) and is_as_good(theirs[at], own) }
+
+  // Each choice is as good as the other in both lists, so neither can be the earlier.
+  if recommend(ours, target) is some(a) and recommend(theirs, target) is some(b) {
+    as_good_is_transitive(theirs[a], ours[a], ours[b])
+    as_good_is_transitive(theirs[a], ours[b], theirs[b])
+    as_good_is_transitive(ours[b], theirs[b], theirs[a])
+    as_good_is_transitive(ours[b], theirs[a], ours[a])
+  }
 }

@@ -144,9 +144,9 @@ pub fn warnings(day: Day, rules: [Rule], when: Str = "") -> Text {
   text
 }
 
-const line_recommending_none = "Recommended: none. No rule meets the usage target.\n"
+pub const line_recommending_none = "Recommended: none. No rule meets the usage target.\n"
 
-fn line_recommending(rule: Rule) -> Text {
+pub fn line_recommending(rule: Rule) -> Text {
   "Recommended: {rule_name(rule)}. No rule that meets the target has a smaller gap.\n"
 }
 

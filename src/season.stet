@@ -2,7 +2,7 @@
 import time { Date }
 import ./applications { Entry }
 import ./draw { odds_under }
-import ./fraction { Fraction, Weighted, average, total }
+import ./fraction { Fraction, Weighted, at_most, at_most_is_transitive, average, is_equal, total }
 import ./odds { Day, Odds }
 import ./recommend { Standing, gap }
 import ./rules { PartySize, Places, Rule }
@@ -15,13 +15,23 @@ fn admissible(day: Day, overrun: Places) -> [Entry] {
 }
 
 pub fn is_busy(day: Day, overrun: Places) -> Bool {
+  claim result
+    == (day.quota < day.applications.by_size.sum(entry => {
+      if entry.size <= day.quota + overrun { entry.size * entry.count } else { 0 }
+    }))
+
   admissible(day, overrun).sum(entry => entry.size * entry.count) > day.quota
 }
 
 // The only days on which the rules can differ, and all that a season's figures are made from.
 pub type BusyDays { pub readonly days: List<DatedDay>, pub readonly overrun: Places }
+  claim @days.size > 0 and every dated in @days { is_busy(dated.day, @overrun) }
 
 pub fn BusyDays.among(season: [DatedDay], overrun: Places) -> BusyDays? {
+  claim every dated in season {
+    is_busy(dated.day, overrun) == (result is some(busy) and busy.days.has(dated))
+  }
+
   days = season.filter(dated => is_busy(dated.day, overrun))
   if days.is_empty() { none } else { BusyDays { days, overrun } }
 }
@@ -45,9 +55,16 @@ pub fn BusyDays.applied(self, size: PartySize) -> i128 {
 }
 
 // What one rule gives on one busy day. The gap's weight is the parties that some rule can admit.
-data DailyOdds { date: Date, day: Day, odds: Odds, gap: Weighted }
+pub data DailyOdds { date: Date, day: Day, odds: Odds, gap: Weighted }
 
-fn daily_odds(dated: DatedDay, overrun: Places, rule: Rule) -> DailyOdds {
+pub fn daily_odds(dated: DatedDay, overrun: Places, rule: Rule) -> DailyOdds {
+  claim result.date == dated.date and result.day == dated.day
+  claim result.odds == odds_under(dated.day, rule)
+  claim result.gap.value == gap(result.odds.for_smallest(dated.day.sizes_drawn(:overrun(overrun))))
+  claim result.gap.weight == dated.day.applications.by_size.sum(entry => {
+    if entry.size <= dated.day.quota + overrun { entry.count } else { 0 }
+  })
+
   counted = admissible(dated.day, overrun)
   odds = odds_under(dated.day, rule)
   own_gap = Weighted {
@@ -64,14 +81,31 @@ fn DailyOdds.chance_of(self, size: PartySize) -> Weighted? {
   Weighted { value: @odds.chances[at], weight: @day.applications.by_size[at].count }
 }
 
-// The position of the day with the widest gap, which is the earliest of any that tie.
+// Whether a day has the wider gap, or an equal one and a date that's no later.
+spec fn ranks_first(own: DailyOdds, other: DailyOdds) -> Bool {
+  at_most(other.gap.value, own.gap.value)
+    and if at_most(own.gap.value, other.gap.value) { own.date <= other.date }
+}
+
+// The position of the day with the widest gap.
 fn widest(daily: [DailyOdds]) -> Size {
   require daily.size > 0
+  claim result < daily.size and every other in daily { ranks_first(daily[result], other) }
 
   var best: Size = 0
   for at, next in daily {
+    invariant best < daily.size and every i in 0..at { ranks_first(daily[best], daily[i]) }
+
     if next.gap.value.is_less(daily[best].gap.value) { continue }
-    if daily[best].gap.value.is_less(next.gap.value) or next.date < daily[best].date { best = at }
+    if daily[best].gap.value.is_less(next.gap.value) or next.date < daily[best].date {
+      prove every i in 0..at { ranks_first(next, daily[i]) } by {
+        at_most_is_transitive(daily[i].gap.value, daily[best].gap.value, next.gap.value)
+        at_most_is_transitive(daily[best].gap.value, next.gap.value, daily[i].gap.value)
+        at_most_is_transitive(next.gap.value, daily[i].gap.value, daily[best].gap.value)
+      }
+
+      best = at
+    }
   }
 
   best
@@ -85,6 +119,8 @@ pub data SeasonOdds {
 }
 
 pub fn season_odds(busy: BusyDays, rule: Rule) -> SeasonOdds {
+  claim result.odds.rule == rule
+
   daily = busy.days.map(dated => daily_odds(dated, busy.overrun, rule))
   widest_day = daily[widest(daily)]
   SeasonOdds {

@@ -1,10 +1,10 @@
 // Lays out the comparison of the rules over a season.
-import ./recommend { Target }
+import ./recommend { Target, meets, recommend }
 import ./report {
-  Measure, Row, exact_values, place_measures, recommendation, rounded_rows, rounded_table,
-  size_measure, warnings,
+  Measure, Row, exact_values, line_recommending, line_recommending_none, place_measures,
+  recommendation, rounded_rows, rounded_table, size_measure, warnings,
 }
-import ./rules { Places, compared_rules }
+import ./rules { Places, Rule, compared_rules }
 import ./season { BusyDays, DatedDay, SeasonOdds, season_odds }
 
 // Each day's number fits in an Int, but their total may not.
@@ -55,6 +55,30 @@ pub fn season_report(
   target: Target,
   shows_long_fractions: Bool,
 ) -> Text {
+  // Every figure comes from the busy days alone, and is judged by the ranger's target.
+  claim before season_odds(busy, _) { BusyDays.among(days, overrun) == busy }
+  claim before meets(_, judged_by) { judged_by == target }
+
+  // The last line names the rule that was chosen by its usage and its average daily gap.
+  claim if BusyDays.among(days, overrun) is some(busy) {
+    any recommend(standings, judged_by) returned choice {
+      judged_by == target
+        and standings.size == 3
+        and (every at, rule in [Rule.skip, Rule.stop, Rule.overrun(overrun)] {
+          standings[at].rule == rule
+            and standings[at].gap == season_odds(busy, rule).average_gap
+            and standings[at].usage == season_odds(busy, rule).odds.usage
+        })
+        and if choice is some(chosen) {
+          result.ends_with(line_recommending(standings[chosen].rule))
+        } else {
+          result.ends_with(line_recommending_none)
+        }
+    }
+  } else {
+    result.ends_with(line_for_no_busy_day)
+  }
+
   rules = compared_rules(overrun)
   dates = days.size.with_noun("day")
   heading = "{applicants_text(days)} applied on {dates}. The usage target is {target}%.\n"

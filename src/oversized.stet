@@ -6,7 +6,7 @@ import ./recommend { Target, day_standings, gap, judged_odds, recommend, sizes_a
 import ./rules { Places, Rule }
 
 // Whether two days differ only in parties that are larger than `cap`.
-spec fn alike_up_to(cap: Int, day: Day, other: Day) -> Bool {
+pub spec fn alike_up_to(cap: Int, day: Day, other: Day) -> Bool {
   day.quota == other.quota and every size: Int {
     if size <= cap {
       parties_of_size(day.applications.by_size, size)
@@ -51,7 +51,7 @@ proof fn the_same_entries_come_first(cap: Int, day: Day, other: Day, sizes: Int)
   }
 }
 
-proof fn the_same_parties_are_drawn(day: Day, other: Day, rule: Rule) {
+pub proof fn the_same_parties_are_drawn(day: Day, other: Day, rule: Rule) {
   require alike_up_to(day.quota + rule.allowance(), day, other)
   claim day.sizes_drawn(rule) == other.sizes_drawn(rule)
   claim day.applications.by_size[..day.sizes_drawn(rule)]

@@ -38,8 +38,19 @@ pub fn BusyDays.among(season: [DatedDay], overrun: Places) -> BusyDays? {
 
 // Every size that applied, from the smallest up.
 pub fn BusyDays.sizes(self) -> List<PartySize> {
+  claim if @days.size == 1 {
+    result == @days[0].day.applications.by_size.map(entry => entry.size)
+  }
+
   var sizes = @days.flat_map(dated => dated.day.applications.by_size.map(entry => entry.size))
+  spec listed = sizes
+  prove if @days.size == 1 {
+    sizes == @days[0].day.applications.by_size.map(entry => entry.size)
+  }
+
+  prove if @days.size == 1 { sizes.is_sorted() }
   sizes.sort()
+  prove if @days.size == 1 { sizes == listed }
   sizes.dedup()
   sizes
 }
@@ -54,6 +65,8 @@ pub fn BusyDays.applied(self, size: PartySize) -> i128 {
   parties
 }
 
+spec fn parties_in(entries: [Entry]) -> Int { entries.sum(entry => entry.count) }
+
 // What one rule gives on one busy day. The gap's weight is the parties that some rule can admit.
 pub data DailyOdds { date: Date, day: Day, odds: Odds, gap: Weighted }
 
@@ -61,9 +74,8 @@ pub fn daily_odds(dated: DatedDay, overrun: Places, rule: Rule) -> DailyOdds {
   claim result.date == dated.date and result.day == dated.day
   claim result.odds == odds_under(dated.day, rule)
   claim result.gap.value == gap(result.odds.for_smallest(dated.day.sizes_drawn(:overrun(overrun))))
-  claim result.gap.weight == dated.day.applications.by_size.sum(entry => {
-    if entry.size <= dated.day.quota + overrun { entry.count } else { 0 }
-  })
+  claim result.gap.weight
+    == parties_in(dated.day.applications.by_size[..dated.day.sizes_drawn(:overrun(overrun))])
 
   counted = admissible(dated.day, overrun)
   odds = odds_under(dated.day, rule)
@@ -75,10 +87,33 @@ pub fn daily_odds(dated: DatedDay, overrun: Places, rule: Rule) -> DailyOdds {
   DailyOdds { date: dated.date, day: dated.day, odds, gap: own_gap }
 }
 
+pub fn BusyDays.daily(self, rule: Rule) -> List<DailyOdds> {
+  claim result.size == @days.size
+  claim every at, dated in @days { result[at] == daily_odds(dated, @overrun, rule) }
+
+  @days.map(dated => daily_odds(dated, @overrun, rule))
+}
+
 // A size's chance, weighted by its parties, if any applied that day.
 fn DailyOdds.chance_of(self, size: PartySize) -> Weighted? {
   at = try @day.applications.position_of(size)
   Weighted { value: @odds.chances[at], weight: @day.applications.by_size[at].count }
+}
+
+fn average_chance(daily: [DailyOdds], size: PartySize) -> Fraction {
+  claim if daily.size == 1 {
+    every at, entry in daily[0].day.applications.by_size {
+      if entry.size == size { is_equal(result, daily[0].odds.chances[at]) }
+    }
+  }
+
+  average(daily.filter_map(one => one.chance_of(size)))
+}
+
+pub fn gaps(daily: [DailyOdds]) -> List<Weighted> { daily.map(one => one.gap) }
+
+pub fn usages(daily: [DailyOdds]) -> List<Weighted> {
+  daily.map(one => Weighted { value: one.odds.usage, weight: one.day.quota })
 }
 
 // Whether a day has the wider gap, or an equal one and a date that's no later.
@@ -88,7 +123,7 @@ spec fn ranks_first(own: DailyOdds, other: DailyOdds) -> Bool {
 }
 
 // The position of the day with the widest gap.
-fn widest(daily: [DailyOdds]) -> Size {
+pub fn widest(daily: [DailyOdds]) -> Size {
   require daily.size > 0
   claim result < daily.size and every other in daily { ranks_first(daily[result], other) }
 
@@ -121,17 +156,29 @@ pub data SeasonOdds {
 pub fn season_odds(busy: BusyDays, rule: Rule) -> SeasonOdds {
   claim result.odds.rule == rule
 
-  daily = busy.days.map(dated => daily_odds(dated, busy.overrun, rule))
+  spec each_day = busy.daily(rule)
+  claim result.average_gap == average(gaps(each_day))
+    and result.odds.usage == average(usages(each_day))
+  claim result.widest_gap == each_day[widest(each_day)].gap.value
+  claim result.widest_on == each_day[widest(each_day)].date
+
+  // A season with one busy day has that day's chances.
+  claim if each_day.size == 1 {
+    result.odds.chances.size == each_day[0].odds.chances.size
+      and every at, chance in each_day[0].odds.chances { is_equal(result.odds.chances[at], chance) }
+  }
+
+  daily = busy.daily(rule)
   widest_day = daily[widest(daily)]
   SeasonOdds {
     odds: Odds {
       rule,
-      chances: busy.sizes().map(size => average(daily.filter_map(one => one.chance_of(size)))),
+      chances: busy.sizes().map(size => average_chance(daily, size)),
       unused: total(daily.map(one => one.odds.unused)),
-      usage: average(daily.map(one => Weighted { value: one.odds.usage, weight: one.day.quota })),
+      usage: average(usages(daily)),
       over: total(daily.map(one => one.odds.over)),
     },
-    average_gap: average(daily.map(one => one.gap)),
+    average_gap: average(gaps(daily)),
     widest_gap: widest_day.gap.value,
     widest_on: widest_day.date,
   }

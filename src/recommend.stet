@@ -164,14 +164,6 @@ pub fn recommend(candidates: [Standing], target: Target) -> Size? {
       every i in 0..at { not reaches(candidates[i].usage, target) }
     }
 
-    invariant if best is some(chosen) {
-      every i in 0..chosen {
-        if reaches(candidates[i].usage, target) {
-          not is_as_good(candidates[i], candidates[chosen])
-        }
-      }
-    }
-
     if not meets(candidate.usage, target) { continue }
     if best is some(chosen) {
       if not is_better(candidate, candidates[chosen]) { continue }

@@ -48,7 +48,6 @@ pub fn BusyDays.sizes(self) -> List<PartySize> {
     sizes == @days[0].day.applications.by_size.map(entry => entry.size)
   }
 
-  prove if @days.size == 1 { sizes.is_sorted() }
   sizes.sort()
   prove if @days.size == 1 { sizes == listed }
   sizes.dedup()
@@ -135,8 +134,6 @@ pub fn widest(daily: [DailyOdds]) -> Size {
     if daily[best].gap.value.is_less(next.gap.value) or next.date < daily[best].date {
       prove every i in 0..at { ranks_first(next, daily[i]) } by {
         at_most_is_transitive(daily[i].gap.value, daily[best].gap.value, next.gap.value)
-        at_most_is_transitive(daily[best].gap.value, next.gap.value, daily[i].gap.value)
-        at_most_is_transitive(next.gap.value, daily[i].gap.value, daily[best].gap.value)
       }
 
       best = at

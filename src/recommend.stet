@@ -74,8 +74,9 @@ pub fn standing(odds: Odds) -> Standing {
 }
 
 pub fn day_standings(day: Day, compared: [Odds]) -> List<Standing> {
-  claim result.size == compared.size
-    and every at, judged in judged_odds(day, compared) { result[at] == standing(judged) }
+  claim result.size == compared.size and every at, judged in judged_odds(day, compared) {
+    result[at] == Standing { rule: judged.rule, gap: gap(judged), usage: judged.usage }
+  }
 
   judged_odds(day, compared).map(standing)
 }

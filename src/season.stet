@@ -156,6 +156,11 @@ pub fn season_odds(busy: BusyDays, rule: Rule) -> SeasonOdds {
   spec each_day = busy.daily(rule)
   claim result.average_gap == average(gaps(each_day))
     and result.odds.usage == average(usages(each_day))
+  claim every at, one in each_day {
+    gaps(each_day)[at] == one.gap
+      and usages(each_day)[at] == Weighted { value: one.odds.usage, weight: one.day.quota }
+  }
+
   claim result.widest_gap == each_day[widest(each_day)].gap.value
   claim result.widest_on == each_day[widest(each_day)].date
 

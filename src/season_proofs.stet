@@ -3,13 +3,10 @@ import ./draw { odds_under }
 import ./fraction { is_equal }
 import ./odds { Day, Odds }
 import ./oversized { a_rule_ignores_parties_above_its_cap, alike_up_to, the_same_parties_are_drawn }
-import ./recommend {
-  Standing, Target, day_standings, gap, only_values_decide, recommend, sizes_admissible,
-  stands_alike,
-}
+import ./recommend { Standing, day_standings, sizes_admissible, stands_alike }
 import ./rules { Places, Rule }
 import ./season {
-  BusyDays, DatedDay, SeasonOdds, DailyOdds, daily_odds, gaps, is_busy, season_odds, usages, widest,
+  BusyDays, DailyOdds, DatedDay, SeasonOdds, daily_odds, gaps, is_busy, season_odds, usages,
 }
 
 pub proof fn a_quiet_day_changes_nothing(

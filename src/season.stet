@@ -109,9 +109,18 @@ fn average_chance(daily: [DailyOdds], size: PartySize) -> Fraction {
   average(daily.filter_map(one => one.chance_of(size)))
 }
 
-pub fn gaps(daily: [DailyOdds]) -> List<Weighted> { daily.map(one => one.gap) }
+pub fn gaps(daily: [DailyOdds]) -> List<Weighted> {
+  claim result.size == daily.size and every at, one in daily { result[at] == one.gap }
+
+  daily.map(one => one.gap)
+}
 
 pub fn usages(daily: [DailyOdds]) -> List<Weighted> {
+  // Weighting by the quotas makes the average the share of all the places that's filled.
+  claim result.size == daily.size and every at, one in daily {
+    result[at].value == one.odds.usage and result[at].weight == one.day.quota
+  }
+
   daily.map(one => Weighted { value: one.odds.usage, weight: one.day.quota })
 }
 
@@ -156,11 +165,6 @@ pub fn season_odds(busy: BusyDays, rule: Rule) -> SeasonOdds {
   spec each_day = busy.daily(rule)
   claim result.average_gap == average(gaps(each_day))
     and result.odds.usage == average(usages(each_day))
-  claim every at, one in each_day {
-    gaps(each_day)[at] == one.gap
-      and usages(each_day)[at] == Weighted { value: one.odds.usage, weight: one.day.quota }
-  }
-
   claim result.widest_gap == each_day[widest(each_day)].gap.value
   claim result.widest_on == each_day[widest(each_day)].date
 

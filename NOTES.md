@@ -1,7 +1,7 @@
 # Notes
 
 ## Open questions about the spec
-- Should a row with too few cells be read as if the rest were blank? For now it's refused as malformed, since a lost cell would shift a count or a quota into the wrong column.
+- Should a percentage be printed plainly even where its rounding misleads? The ticket for `--decimals` only says to round. For now the `<` and `>` marks stay at any number of places, as rule 6 needs, so a chance of 0.4% is `<1%` and not `0%`. A usage also stays on its own side of the target, so 91.4% against a target of 91.25% is `>91%`.
 
 ## Rules that must always hold
 1. A party is admitted whole or left out.
@@ -14,6 +14,8 @@
 8. A season with one busy day has that day's chances, gaps, usage and recommendation.
 9. Days that aren't busy, and the order of the rows, change neither a season's tables nor its recommendation.
 10. Among the rules that meet the target over a season, the recommended one has the smallest average daily gap.
+11. The number of decimal places never changes which rules meet the target, or which is recommended.
+12. A report without `--decimals` is the same as with `--decimals 2`.
 
 ## Other rules
 - The quota counts people, and each party is one ticket in the draw, whatever its size.
@@ -32,10 +34,12 @@
 - The quota, the overrun and a day's total number of people each have to fit in a signed 64-bit number. There's no other limit, so a season's totals may be larger.
 - Within those, no day is refused for its size, and no chance is ever estimated. README.md gives the sizes that are practical.
 - Exact fractions are printed when their table fits in 80 columns, and otherwise only with `--exact`.
-- Figures are rounded to two decimal places, halves up. Where that would mislead, they're shown as `<0.01%`, `>99.99%` or `<0.01`, and a usage just short of a 90% target as `<90.00%`.
+- Percentages in the first table are rounded from their exact values to `--decimals` places, from 0 to 6, halves up. The target, the unused places and the people over always have two.
+- A figure that would wrongly look like nothing or like certainty is shown as a bound: `<0.01`, and `<0.01%` or `>99.99%` with two places, `<1%` or `>99%` with none, and so on.
+- A usage that misses the target, but is rounded up to it or past it, is marked as in `<90.00%`. One that meets the target, but is rounded to below it, is marked as in `>91%`, which takes fewer than two places.
 
 ### A season
-- The header is the first row that isn't empty. Every other row that isn't empty has to have as many cells as the header.
+- The header is the first row that isn't empty. Every other row that isn't empty has to have as many cells as the header, or it's refused, naming its line.
 - Lines are counted as a text editor counts them. A row with a line break in a quoted cell is named by its first line, but a misplaced quote by its own line.
 - Bytes that aren't UTF-8 do no harm in an ignored column. The file's numbers are plain digits, as in an entry.
 - A row with a count of 0 has no parties, but it still has to be valid, and its quota counts for its date.

@@ -57,9 +57,9 @@ fn measures_of(day: Day, compared: [Odds]) -> List<Measure> {
 
 fn rounded_text(value: Fraction, unit: Unit, target: Target) -> Text {
   match unit {
-    :chance => percent_text(value)
+    :chance => percent_text(value, 2)
     :people => amount_text(value)
-    :usage => percent_text(value, goal: target)
+    :usage => percent_text(value, 2, goal: target)
   }
 }
 

@@ -1,5 +1,6 @@
 // Rounds exact values for reading. A value is only shown as zero or as 100% if it's exactly that.
 import big { Integer, is_rounded_quotient }
+import decimal
 import ./fraction { Fraction, natural }
 import ./recommend { Percent }
 
@@ -29,35 +30,66 @@ spec fn is_below(share: Fraction, hundredths_of_percent: Int) -> Bool {
   share.numerator.value() * 10_000 < hundredths_of_percent * share.denominator.value()
 }
 
-// Writes a share from 0 to 1 as a percentage. If the share falls short of `goal`, it's never shown
-// as reaching it.
-pub fn percent_text(share: Fraction, goal: Percent = 0) -> Text {
-  spec figure = fixed_point_text(rounded(share, 10_000), 2)
+// How many decimal places a percentage is written with.
+pub type Decimals = Int where 0 <= it <= 6
+
+// Writes a share from 0 to 1 as a percentage. It's never shown on the wrong side of `goal`.
+pub fn percent_text(share: Fraction, decimals: Decimals, goal: Percent = 0) -> Text {
+  // The share is counted in steps of its last decimal place.
+  spec all_steps = 100 * pow10(decimals)
+  spec nearest_step = rounded(share, all_steps)
+  spec figure = fixed_point_text(nearest_step, decimals) + "%"
+  spec looks_short = nearest_step * 10_000 < goal.units * all_steps
 
   // It's the nearest figure, or else a bound that's true and within half a step of the share.
-  claim result == figure + "%"
-    or (result == "<0.01%" and share.numerator.value() > 0 and rounded(share, 10_000) == 0)
-    or (result == ">99.99%" and is_below(share, 10_000) and rounded(share, 10_000) == 10_000)
-    or (result == "<" + figure + "%"
-      and is_below(share, goal.units)
-      and rounded(share, 10_000) == goal.units)
+  claim result == figure
+    or (result == "<" + fixed_point_text(1, decimals) + "%"
+      and share.numerator.value() > 0
+      and nearest_step == 0)
+    or (result == ">" + fixed_point_text(all_steps - 1, decimals) + "%"
+      and is_below(share, 10_000)
+      and nearest_step == all_steps)
+    or (result == "<" + figure and is_below(share, goal.units) and not looks_short)
+    or (result == ">" + figure and not is_below(share, goal.units) and looks_short)
 
   // A share looks impossible or certain only if it is, and then it always does.
-  claim (result == "0.00%") == (share.numerator.value() == 0)
+  claim (result == fixed_point_text(0, decimals) + "%") == (share.numerator.value() == 0)
   claim if share.numerator.value() <= share.denominator.value() {
-    (result == "100.00%") == (share.numerator.value() == share.denominator.value())
+    (result == fixed_point_text(all_steps, decimals) + "%")
+      == (share.numerator.value() == share.denominator.value())
   }
 
   // A plain figure reaches the goal just when the share does.
-  claim if result == figure + "%" {
-    (rounded(share, 10_000) < goal.units) == is_below(share, goal.units)
+  claim if result == figure { looks_short == is_below(share, goal.units) }
+
+  whole = 100 * 10.pow(decimals)
+  steps = nearest(share, whole).to_int() else panic("a share is at most 1")
+  proof figures_differ(steps, whole, decimals)
+  prove if share.numerator.value() == share.denominator.value() { steps == whole }
+  if steps == 0 and not share.numerator.is_zero() { return "<{figure_text(1, decimals)}" }
+
+  is_short = share.is_less(Fraction(goal.units, 10_000))
+  is_shown_short = steps * 10_000 < goal.units * whole
+  if is_short and not is_shown_short { return "<{figure_text(steps, decimals)}" }
+  if is_shown_short and not is_short { return ">{figure_text(steps, decimals)}" }
+  if steps == whole and share.is_less(Fraction(1, 1)) {
+    return ">{figure_text(whole - 1, decimals)}"
   }
 
-  percent = Percent.units(nearest(share, 10_000).to_int() else panic("a share is at most 1"))
-  if percent == 0 and not share.numerator.is_zero() { return "<0.01%" }
-  if percent == goal and share.is_less(Fraction(goal.units, 10_000)) { return "<{goal}%" }
-  if percent == 100 and share.is_less(Fraction(1, 1)) { return ">99.99%" }
-  "{percent}%"
+  figure_text(steps, decimals)
+}
+
+fn figure_text(steps: Int, decimals: Decimals) -> Text {
+  claim result == fixed_point_text(steps, decimals) + "%"
+
+  "{decimal.text(steps, decimals)}%"
+}
+
+proof fn figures_differ(a: Int, b: Int, decimals: Decimals) {
+  require a >= 0, b >= 0
+  claim (fixed_point_text(a, decimals) == fixed_point_text(b, decimals)) == (a == b) by {
+    cases decimals
+  }
 }
 
 // Writes an expected number of people or places, to two decimal places.

@@ -7,6 +7,7 @@ import ./draw { odds_under }
 import ./odds { Day, Quota }
 import ./recommend { Target }
 import ./report { report }
+import ./rounding { Decimals }
 import ./rules { Places }
 import ./season_file { read_season }
 import ./season_report { season_report }
@@ -15,13 +16,14 @@ import ./season_report { season_report }
 // A party that doesn't fit can be skipped, can stop the draw, or can overrun the quota a little.
 // Of the rules that meet the usage target, it recommends the one that treats sizes most alike.
 data Options {
-  entries: List<Entry>,  // applications by party size: 4=12 is twelve parties of four
-  season: cli.File?,     // a season's applications, as a CSV of date, size, count and quota
-  day: Date?,            // report on just this date of the season
-  quota: Quota?,         // how many people may start the trail, unless the season's file says
-  overrun: Places = 2,   // how many people the overrun rule may admit beyond the quota
-  target: Target = 90,   // the percentage of the quota that a rule has to fill on average
-  exact: Bool,           // print the exact fractions even if they're too long for a table
+  entries: List<Entry>,    // applications by party size: 4=12 is twelve parties of four
+  season: cli.File?,       // a season's applications, as a CSV of date, size, count and quota
+  day: Date?,              // report on just this date of the season
+  quota: Quota?,           // how many people may start the trail, unless the season's file says
+  overrun: Places = 2,     // how many people the overrun rule may admit beyond the quota
+  target: Target = 90,     // the percentage of the quota that a rule has to fill on average
+  decimals: Decimals = 2,  // how many decimal places the table's percentages have
+  exact: Bool,             // print the exact fractions even if they're too long for a table
 }
   where season is none or entries.is_empty(), "--season takes the place of SIZE=COUNT entries",
     season is not none or day is none, "--day needs --season",
@@ -34,17 +36,26 @@ Options is cli.Cli {
   quota as "-q --quota PEOPLE"
   overrun as "-o --overrun PEOPLE"
   target as "-t --target PERCENT"
+  decimals as "--decimals N"
   exact as "-e --exact"
 }
 
 // The options of a run without --season, with their values unchecked.
-data DayOptions { entries: List<Text>, quota: Text, overrun: Text?, target: Text?, exact: Bool }
+data DayOptions {
+  entries: List<Text>,
+  quota: Text,
+  overrun: Text?,
+  target: Text?,
+  decimals: Text?,
+  exact: Bool,
+}
 
 DayOptions is cli.Cli {
   entries as "SIZE=COUNT"
   quota as "-q --quota"
   overrun as "-o --overrun"
   target as "-t --target"
+  decimals as "--decimals"
   exact as "-e --exact"
 }
 
@@ -88,7 +99,7 @@ fn day_report(day: Day, options: Options) -> Text {
     odds_under(day, :stop),
     odds_under(day, :overrun(options.overrun)),
   ]
-  report(day, compared, options.target, options.exact)
+  report(day, compared, options.target, options.decimals, options.exact)
 }
 
 fn run_entries(options: Options) -> u8 {
@@ -106,8 +117,9 @@ fn run_season(path: Path, options: Options) -> u8 {
     return io.report(2, "permit-odds: {system.unquoted_line(mistake.message)}")
   }
 
-  date = options.day
-    else return print(season_report(days, options.overrun, options.target, options.exact))
+  date = options.day else return print(
+    season_report(days, options.overrun, options.target, options.decimals, options.exact)
+  )
   chosen = days.first_where(dated => dated.date == date)
     else return io.report(2, "permit-odds: there are no applications for {date}")
   print(day_report(chosen.day, options))
@@ -124,10 +136,10 @@ fn main() -> u8 {
   claim run_season called
     or Applications.new never returned _
     or io.with_stdout failed _
-    or (result == 0 and any report(_, _, _, _) returned text { io.printed() == text.bytes })
+    or (result == 0 and any report(_, _, _, _, _) returned text { io.printed() == text.bytes })
 
   // The report is of all three rules, for the day and the target that the ranger gave.
-  claim before report(day, compared, target, exact) {
+  claim before report(day, compared, target, decimals, exact) {
     any cli.read<Options>(_, _, _, _, _) returned options {
       (if options.season is none {
         day.quota == options.quota and every size: Int {
@@ -139,6 +151,7 @@ fn main() -> u8 {
         }
       })
         and target == options.target
+        and decimals == options.decimals
         and exact == options.exact
         and compared.size == 3
         and compared[0] == odds_under(day, :skip)
@@ -153,16 +166,20 @@ fn main() -> u8 {
       and any cli.read<Options>(_, _, _, _, _) returned options { usual_quota == options.quota }
   }
 
-  claim before season_report(days, overrun, target, exact) {
+  claim before season_report(days, overrun, target, decimals, exact) {
     (any read_season(_, _) returned in_file { days == in_file })
       and any cli.read<Options>(_, _, _, _, _) returned options {
-        overrun == options.overrun and target == options.target and exact == options.exact
+        overrun == options.overrun
+          and target == options.target
+          and decimals == options.decimals
+          and exact == options.exact
       }
   }
 
   claim season_report never called
     or io.with_stdout failed _
-    or (result == 0 and any season_report(_, _, _, _) returned text { io.printed() == text.bytes })
+    or (result == 0
+      and any season_report(_, _, _, _, _) returned text { io.printed() == text.bytes })
 
   options = cli.read<Options>("permit-odds") catch e {
     return cli.report(missing_quota() else naming_bad_value(e))

@@ -357,6 +357,119 @@ test "with no size left to count, every gap is 0, and the tie goes to skip" with
   expect_report("-q 3 -o 1 -t 0 5=2 9=1", expected)
 }
 
+test "with no decimal places, the percentages are whole and the amounts keep two" with scenarios {
+  expected = """
+    12 parties (55 people) applied for 9 places. The usage target is 90.00%.
+
+    Rule                    skip  stop  overrun 2
+    Cap on people              9     9         11
+    Party of 2 (3 applied)   53%   18%        33%
+    Party of 5 (5 applied)   11%   11%        18%
+    Party of 6 (4 applied)   11%   11%        15%
+    Gap between sizes        42%    8%        18%
+    Expected unused places  0.45  2.59       0.00
+    Expected people over    0.00  0.00       1.11
+    Expected usage           95%   71%       100%
+    Meets the target         yes    no        yes
+
+    Exact values                 skip       stop  overrun 2
+    Party of 2 (3 applied)      19/36      11/60      18/55
+    Party of 5 (5 applied)       5/44     73/660  1211/6600
+    Party of 6 (4 applied)       7/66       7/66     49/330
+    Gap between sizes         167/396     17/220     59/330
+    Expected unused places     59/132   1709/660          0
+    Expected people over            0          0  1471/1320
+    Expected usage          1129/1188  4231/5940          1
+
+    Recommended: overrun 2. No rule that meets the target has a smaller gap.
+
+    """
+  expect_report("-q 9 --decimals 0 2=3 5=5 6=4", expected)
+}
+
+test "more decimal places show why stop won" with scenarios {
+  expected = """
+    170 parties (550 people) applied for 8 places. The usage target is 85.00%.
+
+    Rule                           skip      stop  overrun 2
+    Cap on people                     8         8         10
+    Party of 1 (20 applied)     4.1892%   1.6358%    1.8771%
+    Party of 2 (20 applied)     2.1201%   1.4707%    1.8798%
+    Party of 3 (30 applied)     1.5161%   1.3508%    1.8780%
+    Party of 4 (100 applied)    1.2374%   1.2374%    1.4770%
+    Gap between sizes           2.9518%   0.3984%    0.4028%
+    Expected unused places         0.00      0.92       0.00
+    Expected people over           0.00      0.00       0.73
+    Expected usage            100.0000%  88.5108%  100.0000%
+    Meets the target                yes       yes        yes
+
+    These are rounded from exact fractions, which are long. Add --exact to see them.
+
+    Recommended: stop. No rule that meets the target has a smaller gap.
+
+    """
+  expect_report("-q 8 -t 85 --decimals 4 1=20 2=20 3=30 4=100", expected)
+}
+
+test "the target keeps two places, and a half rounds up" with scenarios {
+  expected = """
+    9 parties (25 people) applied for 3 places. The usage target is 62.50%.
+
+    Rule                    skip  stop  overrun 1
+    Cap on people              3     3          4
+    Party of 2 (8 applied)   13%   13%        25%
+    Party of 9 (1 applied)    0%    0%         0%
+    Gap between sizes         0%    0%         0%
+    Expected unused places  1.00  1.00       0.00
+    Expected people over    0.00  0.00       1.00
+    Expected usage           67%   67%       100%
+    Meets the target         yes   yes        yes
+
+    Exact values            skip  stop  overrun 1
+    Party of 2 (8 applied)   1/8   1/8        1/4
+    Party of 9 (1 applied)     0     0          0
+    Gap between sizes          0     0          0
+    Expected unused places     1     1          0
+    Expected people over       0     0          1
+    Expected usage           2/3   2/3          1
+
+    Warning: a party of 9 can never fit under any rule, so it's left out of the gap.
+    Recommended: skip. No rule that meets the target has a smaller gap.
+
+    """
+  expect_report("-q 3 -o 1 -t 62.5 --decimals 0 2=8 9=1", expected)
+}
+
+test "whole percentages don't look certain or impossible, or contradict the target" with scenarios {
+  with_tool(() => {
+    crowded = "-q 2 -o 0 --decimals 0 1=100000 2=1"
+    expect_line(crowded, "Party of 1 (100000 applied) <1% <1% <1%")
+    expect_line(crowded, "Expected usage 100% >99% 100%")
+
+    // Skipping fills 11/12 of the places.
+    expect_line("-q 4 -t 91.67 --decimals 0 2=2 3=1", "Expected usage <92% 75% 100%")
+
+    // Skipping fills 1129/1188 of the places, or 95.03%.
+    expect_line("-q 9 -t 95.03 --decimals 0 2=3 5=5 6=4", "Expected usage >95% 71% 100%")
+    expect_line("-q 9 -t 95.03 --decimals 0 2=3 5=5 6=4", "Meets the target yes no yes")
+  })
+}
+
+test "--decimals takes a whole number from 0 to 6, and is listed by --help" with scenarios {
+  with_tool(() => {
+    for bad in ["7", "-1"] {
+      expect_refusal("-q 9 --decimals {bad} 2=6", "--decimals must be 0 to 6")
+    }
+
+    for bad in ["1.5", "2.0", "two", "''"] {
+      expect_refusal("-q 9 --decimals {bad} 2=6", "--decimals has to be an integer")
+    }
+
+    expect run_command("-q 4 --decimals 2 2=2 3=1") == CommandResult { stdout: small_day }
+    expect run_command("--help").stdout.contains("\n  --decimals N ")
+  })
+}
+
 // The report's lines without their padding, less the first line and those about a size above `cap`.
 fn lines_up_to(cap: Int, arguments: Str) -> List<Text> {
   outcome = run_command(arguments)
@@ -423,7 +536,7 @@ test "a mistake is explained, and exits with 2" with scenarios {
 
 test "a missing quota is reported before a bad value, unless there's a season" with scenarios {
   with_tool(() => {
-    for mistake in ["4-3", "-o x 1=1", "-t 200 1=1"] {
+    for mistake in ["4-3", "-o x 1=1", "-t 200 1=1", "--decimals 1 4-3"] {
       expect_refusal(mistake, "--quota is needed")
     }
 

@@ -3,7 +3,7 @@ import unicode
 import ./fraction { Fraction }
 import ./odds { Day, Odds }
 import ./recommend { Standing, Target, day_standings, gap, judged_odds, meets, recommend }
-import ./rounding { amount_text, percent_text }
+import ./rounding { Decimals, amount_text, percent_text }
 import ./rules { PartySize, Rule }
 
 fn rule_name(rule: Rule) -> Text {
@@ -55,20 +55,20 @@ fn measures_of(day: Day, compared: [Odds]) -> List<Measure> {
   measures + place_measures(compared)
 }
 
-fn rounded_text(value: Fraction, unit: Unit, target: Target) -> Text {
+fn rounded_text(value: Fraction, unit: Unit, target: Target, decimals: Decimals) -> Text {
   match unit {
-    :chance => percent_text(value, 2)
+    :chance => percent_text(value, decimals)
     :people => amount_text(value)
-    :usage => percent_text(value, 2, goal: target)
+    :usage => percent_text(value, decimals, goal: target)
   }
 }
 
 pub data Row { label: Text, cells: List<Text> }
 
-pub fn rounded_rows(measures: [Measure], target: Target) -> List<Row> {
+pub fn rounded_rows(measures: [Measure], target: Target, decimals: Decimals) -> List<Row> {
   measures.map(measure => Row {
     label: measure.label,
-    cells: measure.values.map(value => rounded_text(value, measure.unit, target)),
+    cells: measure.values.map(value => rounded_text(value, measure.unit, target, decimals)),
   })
 }
 
@@ -155,7 +155,13 @@ pub fn recommendation(standings: [Standing], target: Target) -> Text {
   line_recommending(standings[chosen].rule)
 }
 
-pub fn report(day: Day, compared: [Odds], target: Target, shows_long_fractions: Bool) -> Text {
+pub fn report(
+  day: Day,
+  compared: [Odds],
+  target: Target,
+  decimals: Decimals,
+  shows_long_fractions: Bool,
+) -> Text {
   // Every rule is judged by the ranger's target, wherever the report judges one.
   claim before meets(_, judged_by) { judged_by == target }
 
@@ -178,7 +184,7 @@ pub fn report(day: Day, compared: [Odds], target: Target, shows_long_fractions: 
 
   sections: List<Text> = [
     "{parties} ({people}) applied for {places}. The usage target is {target}%.\n",
-    rounded_table(compared, [caps] + rounded_rows(measures, target), target),
+    rounded_table(compared, [caps] + rounded_rows(measures, target, decimals), target),
     exact_values(compared, measures, shows_long_fractions),
     warnings(day, rules) + recommendation(day_standings(day, compared), target),
   ]

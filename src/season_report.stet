@@ -4,6 +4,7 @@ import ./report {
   Measure, Row, exact_values, line_recommending, line_recommending_none, place_measures,
   recommendation, rounded_rows, rounded_table, size_measure, warnings,
 }
+import ./rounding { Decimals }
 import ./rules { Places, Rule, compared_rules }
 import ./season { BusyDays, DatedDay, SeasonOdds, season_odds }
 
@@ -24,6 +25,7 @@ fn tables(
   busy: BusyDays,
   by_rule: [SeasonOdds],
   target: Target,
+  decimals: Decimals,
   shows_long_fractions: Bool,
 ) -> Text {
   compared = by_rule.map(season => season.odds)
@@ -40,9 +42,9 @@ fn tables(
 
   allowances = compared.map(odds => "{odds.rule.allowance()}")
   rows = [Row { label: "Allowed over each day", cells: allowances }]
-    + rounded_rows(fairness, target)
+    + rounded_rows(fairness, target, decimals)
     + [Row { label: "Widest on", cells: by_rule.map(season => "{season.widest_on}") }]
-    + rounded_rows(places, target)
+    + rounded_rows(places, target, decimals)
   exact = exact_values(compared, fairness + places, shows_long_fractions)
   "{rounded_table(compared, rows, target)}\n{exact}"
 }
@@ -53,6 +55,7 @@ pub fn season_report(
   days: [DatedDay],
   overrun: Places,
   target: Target,
+  decimals: Decimals,
   shows_long_fractions: Bool,
 ) -> Text {
   // Every figure comes from the busy days alone, and is judged by the ranger's target.
@@ -90,7 +93,7 @@ pub fn season_report(
   places = total_text(busy.days, "place", "places", dated => dated.day.quota)
   sections: List<Text> = [
     "{heading}The figures cover {busy_dates}: {applicants_text(busy.days)} for {places}.\n",
-    tables(busy, by_rule, target, shows_long_fractions),
+    tables(busy, by_rule, target, decimals, shows_long_fractions),
     warned + recommendation(by_rule.map(season => season.standing()), target),
   ]
   sections.join("\n")

@@ -66,10 +66,13 @@ pub type SmallOverrun = Int where 0 <= it <= 4
 pub type FewParties = List<SmallSize> where 1 <= it.size <= 5
 pub type Hundredths = Int where 0 <= it <= 10_000
 
-fn expect_models_report(day: SmallDay, target: Int) {
+fn arguments_for(day: SmallDay, target: Int) -> Text {
   entries = day.parties.map(size => "{size}=1").join(" ")
-  expect run_command("-q {day.quota} -o {day.overrun} -t {two_places(target)} {entries}")
-    == CommandResult { stdout: day.report(target) }
+  "-q {day.quota} -o {day.overrun} -t {two_places(target)} {entries}"
+}
+
+fn expect_models_report(day: SmallDay, target: Int) {
+  expect run_command(arguments_for(day, target)) == CommandResult { stdout: day.report(target) }
 }
 
 test "the whole report is the model's, at any target and near one of its own figures" (
@@ -93,6 +96,22 @@ test "the whole report is the model's, at any target and near one of its own fig
 test "the whole report is the model's, with each of its figures as the target" with scenarios {
   day = SmallDay { quota: each(1..=12), overrun: 1, parties: [2, 2, 3, 5] }
   with_tool(() => for target in Set.of(day.percentages()) { expect_models_report(day, target) })
+}
+
+// The model's verdicts and advice don't depend on the places.
+test "the whole report is the model's with any places, and each rule's usage as the target" (
+  quota: SmallQuota,
+  overrun: SmallOverrun,
+  parties: FewParties,
+  decimals: Decimals,
+) with scenarios {
+  day = SmallDay { quota, overrun, parties: parties.map(size => Int(size)) }
+  with_tool(
+    () => for target in Set.of(day.columns().map(column => column.usage.nearest(10_000))) {
+      expect run_command("{arguments_for(day, target)} --decimals {decimals}")
+        == CommandResult { stdout: day.report(target, decimals) }
+    }
+  )
 }
 
 // Stopping fills exactly 75% of the places, and skipping fills 11/12, which is under 91.67%.

@@ -17,8 +17,19 @@ pub fn Ratio.reaches(self, target: Int) -> Bool { @top * 10_000 >= target * @bot
 
 pub fn two_places(hundredths: Int) -> Text { "{hundredths / 100}.{(hundredths % 100).zero_pad(2)}" }
 
-// A small day has too few orders for a value to be within 0.01% of nothing or of certainty.
-pub fn Ratio.percent(self) -> Text { "{two_places(@nearest(10_000))}%" }
+fn percent_figure(steps: Int, decimals: Int) -> Text {
+  digits = steps.zero_pad(decimals + 1)
+  point = digits.size - decimals
+  if decimals == 0 { "{digits}%" } else { "{digits[..point]}.{digits[point..]}%" }
+}
+
+pub fn Ratio.percent(self, decimals: Int) -> Text {
+  certain = 10.pow(decimals + 2)
+  steps = @nearest(certain)
+  if steps == 0 and @top > 0 { return "<{percent_figure(1, decimals)}" }
+  if steps == certain and @top < @bottom { return ">{percent_figure(certain - 1, decimals)}" }
+  percent_figure(steps, decimals)
+}
 
 pub fn Ratio.amount(self) -> Text {
   if @top > 0 and @nearest(100) == 0 { "<0.01" } else { two_places(@nearest(100)) }
@@ -89,7 +100,7 @@ pub fn laid_out(rows: [List<Text>]) -> Text {
   text
 }
 
-fn SmallDay.tables(self, columns: [Column], target: Int) -> Text {
+fn SmallDay.tables(self, columns: [Column], target: Int, decimals: Int) -> Text {
   var rounded: List<List<Text>> = [
     row("Rule", columns, column => column.name),
     row("Cap on people", columns, column => "{column.cap}"),
@@ -97,15 +108,15 @@ fn SmallDay.tables(self, columns: [Column], target: Int) -> Text {
   var exact: List<List<Text>> = [row("Exact values", columns, column => column.name)]
   for at, size in @sizes() {
     label = "Party of {size} ({@parties.count(party => party == size)} applied)"
-    rounded.push(row(label, columns, column => column.chances[at].percent()))
+    rounded.push(row(label, columns, column => column.chances[at].percent(decimals)))
     exact.push(row(label, columns, column => column.chances[at].exact()))
   }
 
   rounded += [
-    row("Gap between sizes", columns, column => column.gap.percent()),
+    row("Gap between sizes", columns, column => column.gap.percent(decimals)),
     row("Expected unused places", columns, column => column.unused.amount()),
     row("Expected people over", columns, column => column.over.amount()),
-    row("Expected usage", columns, column => usage_cell(column.usage, target)),
+    row("Expected usage", columns, column => usage_cell(column.usage, target, decimals)),
     row(
       "Meets the target",
       columns,
@@ -121,9 +132,14 @@ fn SmallDay.tables(self, columns: [Column], target: Int) -> Text {
   "{laid_out(rounded)}\n{laid_out(exact)}\n"
 }
 
-pub fn usage_cell(usage: Ratio, target: Int) -> Text {
-  if usage.nearest(10_000) >= target and not usage.reaches(target) { return "<{usage.percent()}" }
-  usage.percent()
+pub fn usage_cell(usage: Ratio, target: Int, decimals: Int) -> Text {
+  full = 10.pow(decimals + 2)
+  shown = Ratio { top: usage.nearest(full), bottom: full }
+  if shown.top == 0 or shown.reaches(target) == usage.reaches(target) {
+    return usage.percent(decimals)
+  }
+
+  "{if usage.reaches(target) { ">" } else { "<" }}{percent_figure(shown.top, decimals)}"
 }
 
 // These go by who never won in any order, and not by the caps.
@@ -157,13 +173,13 @@ pub fn counted(count: Int, one: Str, many: Str) -> Text {
   "{count} {if count == 1 { one } else { many }}"
 }
 
-pub fn SmallDay.report(self, target: Int) -> Text {
+pub fn SmallDay.report(self, target: Int, decimals: Int = 2) -> Text {
   columns = @columns()
   parties = counted(@parties.size, "party", "parties")
   people = counted(@parties.sum(), "person", "people")
   places = counted(@quota, "place", "places")
   "{parties} ({people}) applied for {places}. The usage target is {two_places(target)}%.\n\n"
-    + @tables(columns, target)
+    + @tables(columns, target, decimals)
     + @warnings(columns)
     + advice(columns, target)
 }

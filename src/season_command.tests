@@ -3,6 +3,7 @@ import random
 import server/scenarios { CommandResult, run_command, write_file }
 import ./main { Excess, FewParties, Hundredths, SmallOverrun, SmallQuota, with_tool }
 import ./report_model { SmallDay, two_places }
+import ./rounding { Decimals }
 import ./season_model { SmallSeason }
 
 fn run_on(contents: Str, arguments: Str) -> CommandResult {
@@ -369,6 +370,26 @@ test "the whole report is the model's, in any order of the rows, and so is each 
     for date, day in season.by_date {
       expect run_on(contents, "-o {overrun} -t {two_places(target)} --day {date}")
         == CommandResult { stdout: day.report(target) }
+    }
+  })
+}
+
+test "a season's report is the model's with any places, and so is each day's" (
+  days: FewDays,
+  overrun: SmallOverrun,
+  decimals: Decimals,
+  pick: u8,
+) with scenarios {
+  season = small_season(days, overrun)
+  contents = shuffled_file(rows_of(season), pick)
+  targets = [9000] + season.usages()
+  target = targets[pick % targets.size]
+  arguments = "-o {overrun} -t {two_places(target)} --decimals {decimals}"
+  with_tool(() => {
+    expect run_on(contents, arguments) == CommandResult { stdout: season.report(target, decimals) }
+    for date, day in season.by_date {
+      expect run_on(contents, "{arguments} --day {date}")
+        == CommandResult { stdout: day.report(target, decimals) }
     }
   })
 }

@@ -69,7 +69,7 @@ pub fn SmallSeason.usages(self) -> List<Int> {
   @busy().columns().map(rule => rule.column.usage.nearest(10_000))
 }
 
-fn SmallSeason.tables(self, by_rule: [SeasonColumn], target: Int) -> Text {
+fn SmallSeason.tables(self, by_rule: [SeasonColumn], target: Int, decimals: Int) -> Text {
   columns = by_rule.map(rule => rule.column)
   var rounded: List<List<Text>> = [
     row("Rule", columns, column => column.name),
@@ -78,17 +78,17 @@ fn SmallSeason.tables(self, by_rule: [SeasonColumn], target: Int) -> Text {
   var exact: List<List<Text>> = [row("Exact values", columns, column => column.name)]
   for at, size in @sizes() {
     label = "Party of {size} ({@applied(size)} applied)"
-    rounded.push(row(label, columns, column => column.chances[at].percent()))
+    rounded.push(row(label, columns, column => column.chances[at].percent(decimals)))
     exact.push(row(label, columns, column => column.chances[at].exact()))
   }
 
   rounded += [
-    row("Average daily gap", columns, column => column.gap.percent()),
-    ["Widest daily gap"] + by_rule.map(rule => rule.widest.percent()),
+    row("Average daily gap", columns, column => column.gap.percent(decimals)),
+    ["Widest daily gap"] + by_rule.map(rule => rule.widest.percent(decimals)),
     ["Widest on"] + by_rule.map(rule => rule.widest_on),
     row("Expected unused places", columns, column => column.unused.amount()),
     row("Expected people over", columns, column => column.over.amount()),
-    row("Expected usage", columns, column => usage_cell(column.usage, target)),
+    row("Expected usage", columns, column => usage_cell(column.usage, target, decimals)),
     row(
       "Meets the target",
       columns,
@@ -109,7 +109,7 @@ fn SmallSeason.applicants(self) -> Text {
   "{counted(@parties().size, "party", "parties")} ({counted(@parties().sum(), "person", "people")})"
 }
 
-pub fn SmallSeason.report(self, target: Int) -> Text {
+pub fn SmallSeason.report(self, target: Int, decimals: Int = 2) -> Text {
   days = counted(@by_date.size, "day", "days")
   first_line = "{@applicants()} applied on {days}. The usage target is {two_places(target)}%.\n"
   warnings = @by_date
@@ -124,7 +124,7 @@ pub fn SmallSeason.report(self, target: Int) -> Text {
   busy_days = counted(busy.by_date.size, "busy day", "busy days")
   places = counted(busy.places(), "place", "places")
   "{first_line}The figures cover {busy_days}: {busy.applicants()} for {places}.\n\n"
-    + busy.tables(by_rule, target)
+    + busy.tables(by_rule, target, decimals)
     + warnings
     + advice(by_rule.map(rule => rule.column), target)
 }

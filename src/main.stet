@@ -138,6 +138,15 @@ fn main() -> u8 {
     or io.with_stdout failed _
     or (result == 0 and any report(_, _, _, _, _) returned text { io.printed() == text.bytes })
 
+  // So it does with --day, for any date that has a party in a valid season.
+  claim not (any cli.read<Options>(_, _, _, _, _) returned options {
+    any read_season(_, _) returned days {
+      any dated in days { dated.date == options.day }
+    }
+  })
+    or io.with_stdout failed _
+    or (result == 0 and any report(_, _, _, _, _) returned text { io.printed() == text.bytes })
+
   // The report is of all three rules, for the day and the target that the ranger gave.
   claim before report(day, compared, target, decimals, exact) {
     any cli.read<Options>(_, _, _, _, _) returned options {

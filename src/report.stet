@@ -162,8 +162,10 @@ pub fn report(
   decimals: Decimals,
   shows_long_fractions: Bool,
 ) -> Text {
-  // Every rule is judged by the ranger's target, wherever the report judges one.
-  claim before meets(_, judged_by) { judged_by == target }
+  // Wherever the report judges a rule, it goes by the ranger's target and an unrounded usage.
+  claim before meets(usage, judged_by) {
+    judged_by == target and any odds in compared { odds.usage == usage }
+  }
 
   // The last line names the rule that was chosen.
   claim if recommend(day_standings(day, compared), target) is some(chosen) {

@@ -92,6 +92,26 @@ proof fn figures_differ(a: Int, b: Int, decimals: Decimals) {
   }
 }
 
+// A goal has two places too, so with those no share is rounded to below a goal that it reaches.
+pub proof fn two_places_need_only_three_bounds(share: Fraction, goal: Percent) {
+  spec hundredths = rounded(share, 10_000)
+  spec figure = fixed_point_text(hundredths, 2) + "%"
+  claim if percent_text(share, 2, goal) returns text {
+    text == figure
+      or (text == "<0.01%" and share.numerator.value() > 0 and hundredths == 0)
+      or (text == ">99.99%" and is_below(share, 10_000) and hundredths == 10_000)
+      or (text == "<" + figure and is_below(share, goal.units) and hundredths == goal.units)
+  }
+
+  prove 100 * pow10(2) == 10_000
+  prove fixed_point_text(1, 2) == "0.01".bytes and fixed_point_text(9999, 2) == "99.99".bytes
+  prove if is_below(share, goal.units) {
+    hundredths <= goal.units
+  } else {
+    hundredths >= goal.units
+  }
+}
+
 // Writes an expected number of people or places, to two decimal places.
 pub fn amount_text(amount: Fraction) -> Text {
   claim result

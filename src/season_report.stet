@@ -62,6 +62,11 @@ pub fn season_report(
   claim before season_odds(busy, _) { BusyDays.among(days, overrun) == busy }
   claim before meets(_, judged_by) { judged_by == target }
 
+  // It's never a rounded usage that's judged.
+  claim before meets(usage, _) {
+    any season_odds(_, _) returned season { season.odds.usage == usage }
+  }
+
   // The last line names the rule that was chosen by its usage and its average daily gap.
   claim if BusyDays.among(days, overrun) is some(busy) {
     any recommend(standings, judged_by) returned choice {

@@ -87,9 +87,7 @@ fn figure_text(steps: Int, decimals: Decimals) -> Text {
 
 proof fn figures_differ(a: Int, b: Int, decimals: Decimals) {
   require a >= 0, b >= 0
-  claim (fixed_point_text(a, decimals) == fixed_point_text(b, decimals)) == (a == b) by {
-    cases decimals
-  }
+  claim (fixed_point_text(a, decimals) == fixed_point_text(b, decimals)) == (a == b)
 }
 
 // A goal has two places too, so with those no share is rounded to below a goal that it reaches.
@@ -103,7 +101,6 @@ pub proof fn two_places_need_only_three_bounds(share: Fraction, goal: Percent) {
       or (text == "<" + figure and is_below(share, goal.units) and hundredths == goal.units)
   }
 
-  prove 100 * pow10(2) == 10_000
   prove fixed_point_text(1, 2) == "0.01".bytes and fixed_point_text(9999, 2) == "99.99".bytes
   prove if is_below(share, goal.units) {
     hundredths <= goal.units

@@ -105,6 +105,5 @@ pub proof fn oversized_parties_leave_a_season_alone(
     )
   }
 
-  prove gaps(our_days) == gaps(their_days)
   prove usages(our_days) == usages(their_days)
 }

@@ -1,0 +1,28 @@
+# Reviews
+
+## 2027-01-08, at f586873
+One bug was found, in reading a season's header. No figure was wrong for input that was read correctly.
+
+### Bug: a no-break space in a Windows export's header silently drops the counts or the quotas
+The file is a CSV export in Windows-1252, whose `count` heading ends in a no-break space (byte A0), as text pasted from a web page can. That's rare, but the ranger can't see it in the spreadsheet.
+
+```
+printf 'date,size,count\240\r\n2027-07-04,2,10\r\n2027-07-04,5,6\r\n' > season.csv
+tmp/main --season season.csv -q 6
+```
+
+- **Right answer:** 16 parties (50 people), and a chance of 10.42% for a party of 5 under the overrun, or else a refusal that names the heading. README.md says that spaces around values are ignored, and the same sheet saved as UTF-8 (`\302\240`) gives those figures. The same byte after a size is refused, naming its line.
+- **What it did:** it ignored the column, and reported 2 parties (7 people) and a chance of 100.00%. There was no warning, and it exited with 0.
+
+A `quota` heading is lost in the same way. With the header `date,size,count,quota\240`, a quota of 6 on both rows and `-q 60`, it says `No day is busy`. In UTF-8 it recommends overrun 2.
+
+### For the owner to decide
+1. **Should the report name the columns that it ignored?** A heading of `counts` gives the same wrong 100.00% as above, with no warning. That follows the ticket, which ignores other columns and takes an absent count as 1.
+2. **Should a day that may run out of memory get a warning first?** README.md says that large parties are costly, and you ruled that no day is refused. But one more party is enough. `-q 100 1=130 2=300 3=140 4=160 5=70 6=70 7=25 8=35 9=10 10=20 11=5 12=12 13=4 14=4 15=15` took 40 s and 1.6 GB. Adding `20=1` made that 170 s and 6.7 GB. With `25=1` instead, it passed 14 GB in 55 s, and I stopped it. With `25=1` and a quota of 60, it took 32 s and 1.1 GB.
+3. **Should a quoted cell that holds what looks like a row get a warning?** In a file edited by hand, ditto marks in a note column, as in the lines `2027-07-04,3,"` and `2027-07-04,4,"`, make one row, so the party of 4 is lost. That's valid CSV, and a spreadsheet's own export would escape the marks.
+
+### What was tried
+- 2,000 drawn days and 600 drawn seasons, against a separate exact model. They had quotas up to 26, sizes up to 40, counts up to 10^15, overruns up to 30, 0 to 6 places, and targets beside each usage. Every fraction, rounded figure, yes or no, widest date and recommendation matched, and `--day` matched that day run alone.
+- Those seasons had shuffled rows and columns, in UTF-8 with and without a byte order mark and in Latin-1, with notes that held quotes, line breaks and text like a row.
+- By hand: a repeated header, a last row cut short, stray quotes, lone CRs (refused), odd dates, numbers at the 64-bit limit, and odd values of `--decimals` and `--target`. Also a link, a pipe and a folder as the file, and a full or closed output.
+- A season of a million rows took 2 s, and one of 3,650 days with `--exact` took 1 s. Days like four of the rows in README.md's table took about the time and memory that it gives.

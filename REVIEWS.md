@@ -26,3 +26,32 @@ A `quota` heading is lost in the same way. With the header `date,size,count,quot
 - Those seasons had shuffled rows and columns, in UTF-8 with and without a byte order mark and in Latin-1, with notes that held quotes, line breaks and text like a row.
 - By hand: a repeated header, a last row cut short, stray quotes, lone CRs (refused), odd dates, numbers at the 64-bit limit, and odd values of `--decimals` and `--target`. Also a link, a pipe and a folder as the file, and a full or closed output.
 - A season of a million rows took 2 s, and one of 3,650 days with `--exact` took 1 s. Days like four of the rows in README.md's table took about the time and memory that it gives.
+
+## 2027-01-08, a second review, at b939f40
+One more bug was found, again in reading a season's header. The code hasn't changed since the review above, so its bug and questions still stand. No figure was wrong for input that was read correctly.
+
+### Bug: a second byte order mark silently drops a leading `count` or `quota` column
+The file is valid UTF-8, and begins with two marks. That's rare, but a script makes one if it reads a spreadsheet's export as plain UTF-8, and writes it out for the spreadsheet again. I made this one with Python's `csv`, reading as `utf-8` and writing as `utf-8-sig`.
+
+```
+printf '\357\273\277\357\273\277count,date,size\r\n10,2027-07-04,2\r\n6,2027-07-04,5\r\n' > season.csv
+tmp/main --season season.csv -q 6
+```
+
+- **Right answer:** 16 parties (50 people), and a chance of 10.42% for a party of 5 under the overrun, as with one mark, or else a refusal. The marks are invisible, so the heading reads `count`. If `date` comes first, such a file is refused.
+- **What it did:** it ignored the column, and reported 2 parties (7 people) and a chance of 100.00%. There was no warning, and it exited with 0.
+
+With `quota` first, a quota of 6 on both rows and `-q 60`, it says `No day is busy`, where one mark gives overrun 2. The counts are also lost if a single mark follows an empty line or stands inside the first heading's quotes, or if `count` ends in a zero-width space (U+200B). Unlike the bug above, none of these has a byte that isn't UTF-8.
+
+### For the owner to decide
+1. **Should a day that's only just over its quota be quick, even with a large party?** README.md warns about a large quota with a large party, so I haven't called this a bug. But these days have few applications, and seconds would do. Each is 3 people over, and a short exact model in Python gave its chances in 3 ms. `-q 225 1=10 2=20 3=8 4=10 5=4 6=4 7=2 8=2 40=1` has 61 applications, and took about 80 s and 820 MB. `-q 585 1=30 2=60 3=25 4=35 5=10 6=12 7=3 8=5 40=1` has 181, and had printed nothing after 7 minutes, when I stopped it.
+2. **Should a second `--season` be refused?** `--season july.csv --season august.csv` reports on August alone, with no warning, since an option's last value counts. In my trial it recommended skip, where both months together gave overrun 2.
+3. **Should a target below 1 get a warning?** `-t .9`, meant as 90%, is taken as 0.90%, which only the first line shows. On README.md's first example, it changes the advice from overrun 1 to stop.
+
+### What was tried
+- 40,000 drawn CSV files, against a separate reader. They had spaces around quotes, and control characters and backslashes in notes and headings, and over half were cut short or damaged. Each was refused just when it should be, or gave the right numbers of parties and people.
+- 4,000 drawn days, against a separate exact model. Most had sizes, quotas or overruns near the 64-bit limit, and 500 had small parties that nearly filled or overfilled the quota. Every fraction, recommendation and refusal matched.
+- Ten days just over quotas of 100 to 572, against a second exact model. Every chance matched.
+- 354 drawn days with quotas up to 600, with each of the two methods forced in a scratch copy. Both finished within 10 s on 263, and gave the same reports. On those days and 210 more, the program's choice of method was at worst about 4 times slower than the other, where both were timed to the end.
+- Seasons with long fractions, with many oversized parties, and with 100,000 dates. None took longer than its days would separately.
+- By hand: about 70 odd command lines, odd file names, and the years 0000 and 9999. UTF-16, semicolons, a `sep=` line, a closing Ctrl-Z and the program's own report were all refused as the file.

@@ -1,7 +1,7 @@
 # Notes
 
 ## Open questions about the spec
-- Should a percentage be printed plainly even where its rounding misleads? The ticket for `--decimals` only says to round. For now the `<` and `>` marks stay at any number of places, as rule 6 needs, so a chance of 0.4% is `<1%` and not `0%`. A usage also stays on its own side of the target, so 91.4% against a target of 91.25% is `>91%`.
+None.
 
 ## Rules that must always hold
 1. A party is admitted whole or left out.
@@ -22,7 +22,7 @@
 - A party that's too large for the overrun is passed over, and the draw goes on. So an overrun of 0 is the skip rule.
 - No overrun begins once the quota is exactly full, so at most one party a day goes over.
 - Usage is the average share of the quota that's filled. People over the quota don't count toward it.
-- The default overrun is 2, and the default target is 90%.
+- The default overrun is 2, and the default target is 90%. A target is always a percentage, so `-t .9` is 0.90%.
 - Under the stop rule, a party of exactly the quota, or smaller, ends the draw when it doesn't fit the places left. A larger one was set aside, and doesn't.
 - A size that no rule can admit keeps its row in both tables, and counts in the first line's parties and people.
 - If one size or none is left to count, every gap is 0, and the tie is broken as usual.
@@ -32,7 +32,7 @@
 - A bad entry is quoted as it was typed, except that control characters and bytes that aren't UTF-8 are escaped. An argument such as `-x=3` is reported as an unknown option.
 - If an option is given twice, the last value counts.
 - The quota, the overrun and a day's total number of people each have to fit in a signed 64-bit number. There's no other limit, so a season's totals may be larger.
-- Within those, no day is refused for its size, and no chance is ever estimated. README.md gives the sizes that are practical.
+- Within those, no day is refused for its size or warned that it may run out of memory, and no chance is ever estimated. README.md gives the sizes that are practical.
 - Exact fractions are printed when their table fits in 80 columns, and otherwise only with `--exact`.
 - Percentages in the first table are rounded from their exact values to `--decimals` places, from 0 to 6, halves up. The target, the unused places and the people over always have two.
 - A figure that would wrongly look like nothing or like certainty is shown as a bound: `<0.01`, and `<0.01%` or `>99.99%` with two places, `<1%` or `>99%` with none, and so on.
@@ -40,6 +40,7 @@
 
 ### A season
 - The header is the first row that isn't empty. Every other row that isn't empty has to have as many cells as the header, or it's refused, naming its line.
+- A quoted cell is one cell, even if it holds what looks like a row.
 - Lines are counted as a text editor counts them. A row with a line break in a quoted cell is named by its first line, but a misplaced quote by its own line.
 - Bytes that aren't UTF-8 do no harm in an ignored column. The file's numbers are plain digits, as in an entry.
 - A row with a count of 0 has no parties, but it still has to be valid, and its quota counts for its date.

@@ -444,3 +444,19 @@ test "each day has its own limits, so a season's totals may be too large for an 
     expect lines.count(line => line.starts_with("Widest on")) == 1
   })
 }
+
+test "a count or a quota under another name is reported as ignored" with scenarios {
+  with_tool(() => {
+    renamed = "date,size,Party Count, Trip ,\n2027-07-04,2,10,Lake loop,\n2027-07-04,5,6,,\n"
+    expect run_on(renamed, "-q 6") == CommandResult {
+      stdout: run_on("date,size\n2027-07-04,2\n2027-07-04,5\n", "-q 6").stdout,
+      stderr: "permit-odds: ignored columns: \"Party Count\", \"Trip\"\n",
+    }
+
+    daily = "date,size,count,Daily Quota\n2027-07-04,2,10,6\n2027-07-04,5,6,6\n"
+    expect run_on(daily, "-q 60 --day 2027-07-04") == CommandResult {
+      stdout: run_command("-q 60 2=10 5=6").stdout,
+      stderr: "permit-odds: ignored columns: \"Daily Quota\"\n",
+    }
+  })
+}

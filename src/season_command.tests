@@ -460,3 +460,64 @@ test "a count or a quota under another name is reported as ignored" with scenari
     }
   })
 }
+
+// Headings that name no column: each as it's written, and as it's listed unless it's blank.
+const other_headings: List<(Text, Text?)> = [
+  ("", none),
+  (" \t", none),
+  (`""`, none),
+  ("counts", "counts"),
+  ("Daily Quota", "Daily Quota"),
+  (" Trip\u{a0}", "Trip"),
+  ("Région", "Région"),
+  ("#", "#"),
+  (`" size, ""net"" "`, `size, "net"`),
+  ("\"Party\ncount\"", `Party\x0acount`),
+  ("\u{1b}[2J", `\x1b[2J`),
+]
+
+type OtherHeading = Int where 0 <= it < other_headings.size
+type OtherColumns = List<(OtherHeading, u8)> where it.size <= 6
+
+test "when counts or quotas are missing, every ignored column that has a name is listed" (
+  others: OtherColumns,
+  has_count: Bool,
+  has_quota: Bool,
+) with scenarios {
+  // Each column has a heading, a cell, and the name that it's listed by.
+  var columns: List<(Text, Text, Text?)> = [("Size", "2", none), ("date", "2027-07-04", none)]
+  if has_count { columns.push((" COUNT", "4", none)) }
+  if has_quota { columns.push(("quota", "5", none)) }
+  plain = copy columns
+  for (pick, place) in others {
+    (heading, listed) = other_headings[pick]
+    columns.insert(place % (columns.size + 1), (heading, "7", listed))
+  }
+
+  [without_others, with_others] = [plain, columns].map(sheet => {
+    "{sheet.map(column => column.0).join(",")}\n{sheet.map(column => column.1).join(",")}"
+  }) else panic("there are two files")
+
+  names = columns.filter_map(column => column.2).map(name => "\"{name}\"").join(", ")
+  is_quiet = names == "" or (has_count and has_quota)
+  with_tool(() => {
+    for arguments in ["-q 6", "-q 6 --day 2027-07-04"] {
+      expect run_on(with_others, arguments) == CommandResult {
+        stdout: run_on(without_others, arguments).stdout,
+        stderr: if is_quiet { "" } else { "permit-odds: ignored columns: {names}\n" },
+      }
+    }
+
+    // With no report, there's only the reason for that.
+    expect run_on(with_others, "-q 6 --day 2027-07-05")
+      == refused("there are no applications for 2027-07-05")
+  })
+}
+
+test "a long list of ignored columns isn't cut short" with scenarios {
+  names = List.filled_by(200, at => "\"Question {at}\"").join(", ")
+  with_tool(() => {
+    expect run_on("date,size,{names}\n2027-07-04,2{",".repeat(200)}", "-q 6").stderr
+      == "permit-odds: ignored columns: {names}\n"
+  })
+}

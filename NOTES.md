@@ -16,6 +16,7 @@ None.
 10. Among the rules that meet the target over a season, the recommended one has the smallest average daily gap.
 11. The number of decimal places never changes which rules meet the target, or which is recommended.
 12. A report without `--decimals` is the same as with `--decimals 2`.
+13. When counts or quotas are missing from a season's header, no report ignores a named column without the ranger being told.
 
 ## Other rules
 - The quota counts people, and each party is one ticket in the draw, whatever its size.
@@ -40,6 +41,7 @@ None.
 
 ### A season
 - The header is the first row that isn't empty. Every other row that isn't empty has to have as many cells as the header, or it's refused, naming its line.
+- Ignored columns are listed in the header's order, without the spaces around them, and escaped as bad values are. The line comes just before the report, and a refusal has none.
 - A quoted cell is one cell, even if it holds what looks like a row.
 - Lines are counted as a text editor counts them. A row with a line break in a quoted cell is named by its first line, but a misplaced quote by its own line.
 - Bytes that aren't UTF-8 do no harm in an ignored column. The file's numbers are plain digits, as in an entry.

@@ -111,18 +111,29 @@ fn run_entries(options: Options) -> u8 {
   print(day_report(Day { quota, applications }, options))
 }
 
+fn name_ignored_columns(names: [Text]) {
+  if names.is_empty() { return }
+  listed = names.map(name => "\"{name}\"").join(", ")
+  Log.line("permit-odds: ignored columns: {system.unquoted_line(listed)}")
+}
+
 fn run_season(path: Path, options: Options) -> u8 {
   contents = io.read(path) catch e { return io.report(1, "permit-odds: {e}") }
-  days = read_season(contents, options.quota) catch mistake {
+  season = read_season(contents, options.quota) catch mistake {
     return io.report(2, "permit-odds: {system.unquoted_line(mistake.message)}")
   }
 
-  date = options.day else return print(
-    season_report(days, options.overrun, options.target, options.decimals, options.exact)
-  )
-  chosen = days.first_where(dated => dated.date == date)
-    else return io.report(2, "permit-odds: there are no applications for {date}")
-  print(day_report(chosen.day, options))
+  text = if options.day is some(date) {
+    chosen = season.days.first_where(dated => dated.date == date)
+      else return io.report(2, "permit-odds: there are no applications for {date}")
+    day_report(chosen.day, options)
+  } else {
+    season_report(season.days, options.overrun, options.target, options.decimals, options.exact)
+  }
+
+  // This comes first, since a closed pipe can end the program partway through the report.
+  name_ignored_columns(season.doubtful_columns)
+  print(text)
 }
 
 fn main() -> u8 {
@@ -140,8 +151,8 @@ fn main() -> u8 {
 
   // So it does with --day, for any date that has a party in a valid season.
   claim not (any cli.read<Options>(_, _, _, _, _) returned options {
-    any read_season(_, _) returned days {
-      any dated in days { dated.date == options.day }
+    any read_season(_, _) returned season {
+      any dated in season.days { dated.date == options.day }
     }
   })
     or io.with_stdout failed _
@@ -155,8 +166,8 @@ fn main() -> u8 {
           parties_of_size(day.applications.by_size, size) == parties_of_size(options.entries, size)
         }
       } else {
-        any read_season(_, _) returned days {
-          any dated in days { dated.date == options.day and dated.day == day }
+        any read_season(_, _) returned season {
+          any dated in season.days { dated.date == options.day and dated.day == day }
         }
       })
         and target == options.target
@@ -176,7 +187,7 @@ fn main() -> u8 {
   }
 
   claim before season_report(days, overrun, target, decimals, exact) {
-    (any read_season(_, _) returned in_file { days == in_file })
+    (any read_season(_, _) returned season { days == season.days })
       and any cli.read<Options>(_, _, _, _, _) returned options {
         overrun == options.overrun
           and target == options.target

@@ -23,8 +23,8 @@ fn next_cells(edit reader: csv.Reader) -> Cells? {
   }
 }
 
-// Where each column is, and how many there are with the ignored ones.
-data Header { date: Size, size: Size, count: Size?, quota: Size?, width: Size }
+// Where each column is, and all of the headings, with the ignored ones.
+data Header { date: Size, size: Size, count: Size?, quota: Size?, names: List<Text> }
 
 fn Header.new(names: [Text]) -> Header {
   Header {
@@ -32,8 +32,21 @@ fn Header.new(names: [Text]) -> Header {
     size: required_column(names, "size"),
     count: column(names, "count"),
     quota: column(names, "quota"),
-    width: names.size,
+    names,
   }
+}
+
+// The ignored columns that have names, if a missing count or quota could be among them.
+fn Header.doubtful_columns(self) -> List<Text> {
+  if @count is not none and @quota is not none { return [] }
+
+  known: List<Size?> = [@date, @size, @count, @quota]
+  var ignored = List<Text>()
+  for at, name in @names {
+    if name != "" and not known.has(at) { ignored.push(name) }
+  }
+
+  ignored
 }
 
 fn column(names: [Text], wanted: Str) -> Size? {
@@ -51,9 +64,9 @@ fn required_column(names: [Text], wanted: Str) -> Size {
 data Row { date: Date, entry: Entry, quota: Quota? }
 
 fn Cells.row(self, header: Header) -> Row {
-  if @values.size != header.width {
+  if @values.size != header.names.size {
     cells = @values.size.with_noun("cell")
-    fail on_line(@line, "the row has {cells}, but the header has {header.width}")
+    fail on_line(@line, "the row has {cells}, but the header has {header.names.size}")
   }
 
   date = Date.parse(@values[header.date])
@@ -86,12 +99,14 @@ fn Cells.bad_value(self, at: Size, rule: Str) -> Mistake {
   on_line(@line, "{rule}, but got \"{@values[at]}\"")
 }
 
+data Sheet { rows: List<Row> = [], doubtful_columns: List<Text> = [] }
+
 // Fails at the first line that's wrong, in whatever way.
-fn rows_in(contents: [u8]) -> List<Row> {
+fn read_sheet(contents: [u8]) -> Sheet {
   // An export that isn't in UTF-8 can only differ from it in the columns that are ignored.
   text = csv.repair(contents.utf8_lossy(), ',', csv.Leniency { trim_around_quotes: true })
   var reader = csv.reader(text, ',')
-  names = next_cells(edit reader) else return []
+  names = next_cells(edit reader) else return Sheet {}
   header = Header(names.values)
 
   var rows = List<Row>(), quotas = Map<Date, Quota>()
@@ -108,7 +123,7 @@ fn rows_in(contents: [u8]) -> List<Row> {
     rows.push(row)
   }
 
-  rows
+  Sheet { rows, doubtful_columns: header.doubtful_columns() }
 }
 
 // Whether the day has just these rows' parties, and their quota or else the usual one.
@@ -197,9 +212,15 @@ fn days_from(rows: [Row], usual_quota: Quota?) -> List<DatedDay> {
   days
 }
 
-// The dates that have parties, from the earliest. `usual_quota` is for those with no quota.
-pub fn read_season(contents: [u8], usual_quota: Quota?) -> List<DatedDay> {
-  season = days_from(rows_in(contents), usual_quota)
-  if season.is_empty() { fail Mistake { message: "there are no applications" } }
-  season
+pub data Season {
+  days: List<DatedDay>,          // the dates that have parties, from the earliest
+  doubtful_columns: List<Text>,  // the ignored columns that the ranger has to be told of
+}
+
+// `usual_quota` is for the dates with no quota.
+pub fn read_season(contents: [u8], usual_quota: Quota?) -> Season {
+  sheet = read_sheet(contents)
+  days = days_from(sheet.rows, usual_quota)
+  if days.is_empty() { fail Mistake { message: "there are no applications" } }
+  Season { days, doubtful_columns: sheet.doubtful_columns }
 }

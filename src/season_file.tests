@@ -1,5 +1,5 @@
 fn days_in(contents: [u8], usual_quota: Quota? = 6) -> List<Text> {
-  read_season(contents, usual_quota).map(dated => {
+  read_season(contents, usual_quota).days.map(dated => {
     entries = dated.day.applications.by_size.map(entry => "{entry}").join(" ")
     "{dated.date} -q {dated.day.quota} {entries}"
   })

@@ -521,3 +521,14 @@ test "a long list of ignored columns isn't cut short" with scenarios {
       == "permit-odds: ignored columns: {names}\n"
   })
 }
+
+test "invisible characters lose no count or quota, and hide no repeated column" with scenarios {
+  rows = "10,2027-07-04,2,6\r\n6,2027-07-04,5,6\r\n"
+  with_tool(() => {
+    marked = run_on("\u{feff}\u{feff}count,date,size,Quota \u{200b}\r\n{rows}", "-q 60")
+    expect marked == CommandResult { stdout: run_on("count,date,size,quota\n{rows}", "").stdout }
+    expect tables_and_advice(marked).has("Party of 5 (6 applied) 6.25% 6.25% 10.42%")
+    expect run_on("date,size,count,count\u{200b}\n2027-07-04,2,10,3\n", "-q 6")
+      == refused(`the header has more than one "count" column`)
+  })
+}

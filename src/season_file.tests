@@ -118,3 +118,16 @@ test "a damaged file is read or refused, and never panics" (damage: List<(u8, u8
   for (at, byte) in damage.first_items(3) { contents[at % contents.size] = byte }
   expect refusal(contents) != ""
 }
+
+test "an invisible character doesn't hide a heading" {
+  windows_space: List<u8> = [0xa0]
+  heading = each([
+    concat(["count", windows_space]),
+    copy "count\u{200b}".bytes,
+    copy "\u{feff}\u{feff}count".bytes,
+    copy "\n\u{feff}count".bytes,
+    copy "\"\u{feff}count\"".bytes,
+  ])
+  expect days_in(concat([heading, ",date,size\n10,2027-07-04,2\n6,2027-07-04,5\n"]))
+    == ["2027-07-04 -q 6 2=10 5=6"]
+}

@@ -17,6 +17,7 @@ None.
 11. The number of decimal places never changes which rules meet the target, or which is recommended.
 12. A report without `--decimals` is the same as with `--decimals 2`.
 13. When counts or quotas are missing from a season's header, no report ignores a named column without the ranger being told.
+14. Invisible characters around a column's name never change a report.
 
 ## Other rules
 - The quota counts people, and each party is one ticket in the draw, whatever its size.
@@ -40,7 +41,10 @@ None.
 - A usage that misses the target, but is rounded up to it or past it, is marked as in `<90.00%`. One that meets the target, but is rounded to below it, is marked as in `>91%`, which takes fewer than two places.
 
 ### A season
-- The header is the first row that isn't empty. Every other row that isn't empty has to have as many cells as the header, or it's refused, naming its line.
+- The header is the first row with a heading that isn't blank. Every later row that isn't empty has to have as many cells as the header, or it's refused, naming its line.
+- A heading is blank if it has only spaces, control characters and default ignorable characters. One of bytes that aren't UTF-8 isn't, since it may be a name in another alphabet.
+- An invisible character inside a name makes it another name, and so does a replacement character (U+FFFD) beside it, which can be seen.
+- A file whose lines end in lone CRs is refused.
 - Ignored columns are listed in the header's order, without the spaces around them, and escaped as bad values are. The line comes just before the report, and a refusal has none.
 - A quoted cell is one cell, even if it holds what looks like a row.
 - Lines are counted as a text editor counts them. A row with a line break in a quoted cell is named by its first line, but a misplaced quote by its own line.

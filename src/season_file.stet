@@ -3,6 +3,7 @@ import csv
 import time { Date }
 import unicode
 import ./applications { Applications, Entry, parties_of_size }
+import ./headings { Column, with_plain_header }
 import ./odds { Day, Quota }
 import ./season { DatedDay }
 
@@ -28,10 +29,10 @@ data Header { date: Size, size: Size, count: Size?, quota: Size?, names: List<Te
 
 fn Header.new(names: [Text]) -> Header {
   Header {
-    date: required_column(names, "date"),
-    size: required_column(names, "size"),
-    count: column(names, "count"),
-    quota: column(names, "quota"),
+    date: required_column(names, :date),
+    size: required_column(names, :size),
+    count: column(names, :count),
+    quota: column(names, :quota),
     names,
   }
 }
@@ -49,16 +50,16 @@ fn Header.doubtful_columns(self) -> List<Text> {
   ignored
 }
 
-fn column(names: [Text], wanted: Str) -> Size? {
-  if names.count(name => name.equals_no_case_ascii(wanted)) > 1 {
-    fail Mistake { message: "the header has more than one \"{wanted}\" column" }
+fn column(names: [Text], wanted: Column) -> Size? {
+  if names.count(name => wanted.is_named(name)) > 1 {
+    fail Mistake { message: "the header has more than one \"{wanted.name}\" column" }
   }
 
-  names.find_where(name => name.equals_no_case_ascii(wanted))
+  names.find_where(name => wanted.is_named(name))
 }
 
-fn required_column(names: [Text], wanted: Str) -> Size {
-  column(names, wanted) else fail Mistake { message: "the header has no \"{wanted}\" column" }
+fn required_column(names: [Text], wanted: Column) -> Size {
+  column(names, wanted) else fail Mistake { message: "the header has no \"{wanted.name}\" column" }
 }
 
 data Row { date: Date, entry: Entry, quota: Quota? }
@@ -103,8 +104,9 @@ data Sheet { rows: List<Row> = [], doubtful_columns: List<Text> = [] }
 
 // Fails at the first line that's wrong, in whatever way.
 fn read_sheet(contents: [u8]) -> Sheet {
-  // An export that isn't in UTF-8 can only differ from it in the columns that are ignored.
-  text = csv.repair(contents.utf8_lossy(), ',', csv.Leniency { trim_around_quotes: true })
+  // Below its header, an export that isn't in UTF-8 can only differ from it in ignored columns.
+  decoded = with_plain_header(contents).utf8_lossy()
+  text = csv.repair(decoded, ',', csv.Leniency { trim_around_quotes: true })
   var reader = csv.reader(text, ',')
   names = next_cells(edit reader) else return Sheet {}
   header = Header(names.values)

@@ -224,6 +224,10 @@ test "no mix of invisible characters gets another heading read, or left unlisted
   expect read_season(contents, 6).doubtful_columns.map(listed => listed.contains(name)) == [true]
 }
 
+test "a CR among the invisible characters around an ignored heading isn't refused" {
+  expect days_in("Trip\r\u{0},date,size\nx,2027-07-04,2") == ["2027-07-04 -q 6 2=1"]
+}
+
 test "an invisible heading is blank, but one in another encoding is a name" {
   cyrillic: List<u8> = [0xf7, 0xe5, 0xeb]
   contents = concat(["\u{feff}\u{feff},date,size,\"\u{200b}\",", cyrillic, "\n,2027-07-04,2,,10"])

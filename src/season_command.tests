@@ -532,3 +532,13 @@ test "invisible characters lose no count or quota, and hide no repeated column" 
       == refused(`the header has more than one "count" column`)
   })
 }
+
+const repeated_season = "--season can only be given once (see --help)"
+
+test "a second --season is refused" with scenarios {
+  with_tool(() => {
+    write_file("july.csv", "date,size,count\n2027-07-04,2,10\n2027-07-04,5,6\n")
+    write_file("august.csv", "date,size,count\n2027-08-04,1,5\n2027-08-04,2,2\n")
+    expect run_command("--season july.csv --season august.csv -q 6") == refused(repeated_season)
+  })
+}

@@ -542,3 +542,38 @@ test "a second --season is refused" with scenarios {
     expect run_command("--season july.csv --season august.csv -q 6") == refused(repeated_season)
   })
 }
+
+// Each option's name, and two ways to give it.
+const repeatable: List<(Text, Text, Text)> = [
+  ("season", "--season season.csv", "--season=other.csv"),
+  ("day", "--day 2027-07-04", "--day=2027-07-05"),
+  ("quota", "-q5", "--quota 7"),
+  ("overrun", "-o 1", "--overrun=3"),
+  ("target", "-t .9", "--target 95"),
+  ("decimals", "--decimals 0", "--decimals=4"),
+  ("exact", "-e", "--exact"),
+]
+
+type Repeatable = Int where 0 <= it < repeatable.size
+type Uses = List<(Repeatable, Bool)> where it.size <= 8
+
+test "in any mix of options, no season is dropped, and any other's last value counts" (given: Uses)
+    with scenarios {
+  var words = List<Text>(), last = Map<Text, Text>()
+  for (pick, is_first_way) in given {
+    (name, first_way, second_way) = repeatable[pick]
+    last[name] = if is_first_way { first_way } else { second_way }
+    words.push(last[name])
+  }
+
+  contents = "date,size,count\n2027-07-04,2,3\n2027-07-04,3,1\n2027-07-05,4,2\n"
+  with_tool(() => {
+    write_file("other.csv", contents)
+    expect run_on(contents, "-q 6 {words.join(" ")}")
+      == if last.has("season") {
+        refused(repeated_season)
+      } else {
+        CommandResult { stdout: run_on(contents, "-q 6 {last.values().join(" ")}").stdout }
+      }
+  })
+}

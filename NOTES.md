@@ -32,7 +32,6 @@ None.
 - If no rule meets the target, none is recommended, and the exit code is still 0.
 - Entries for the same size are added up. A size with a count of 0 is left out of the report and the gap. A day with no parties is refused.
 - A bad entry is quoted as it was typed, except that control characters and bytes that aren't UTF-8 are escaped. An argument such as `-x=3` is reported as an unknown option.
-- If an option is given twice, the last value counts.
 - The quota, the overrun and a day's total number of people each have to fit in a signed 64-bit number. There's no other limit, so a season's totals may be larger.
 - Within those, no day is refused for its size or warned that it may run out of memory, and no chance is ever estimated. README.md gives the sizes that are practical.
 - Exact fractions are printed when their table fits in 80 columns, and otherwise only with `--exact`.

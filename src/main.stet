@@ -85,6 +85,10 @@ fn naming_bad_value(mistake: cli.Error) -> cli.Error {
   cli.invalid("permit-odds", system.unquoted_line(message))
 }
 
+// Options keeps just the last, and a List there would have --help say that it can be repeated. In a
+// command line that has been accepted, no value or entry looks like this option.
+fn seasons_given() -> Int { Env.args().count(word => word.cut('=').0 == "--season") }
+
 fn print(text: Str) -> u8 {
   io.with_stdout(add => add(text)) catch e {
     return io.report(1, "permit-odds: the output is incomplete: {e}")
@@ -203,6 +207,10 @@ fn main() -> u8 {
 
   options = cli.read<Options>("permit-odds") catch e {
     return cli.report(missing_quota() else naming_bad_value(e))
+  }
+
+  if seasons_given() > 1 {
+    return cli.report(cli.invalid("permit-odds", "--season can only be given once"))
   }
 
   if options.season is some(file) { run_season(file.path(), options) } else { run_entries(options) }

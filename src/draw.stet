@@ -12,7 +12,7 @@
 // that differ only in closed sizes go on alike, so they're followed together.
 //
 // A large party makes the endings long, and then it can be quicker to follow the whole draw as
-// mixes.stet does.
+// mixes.stet does. If nearly everyone fits, it's quicker to start from the end, as tails.stet does.
 import big { Nat }
 import sorted { SortedMap }
 import ./applications { Applications, Entry, people_in }
@@ -23,6 +23,7 @@ import ./odds {
   Day, Odds, Quota, Tally, accounts_for_every_place, is_within_bounds, respects_the_cap,
 }
 import ./rules { Rule }
+import ./tails { follow_tails }
 
 // A point in an ending. Every step leads to one that's earlier in the order of these fields, so
 // taking the last one first means that all the ways to reach it have been added up.
@@ -39,8 +40,8 @@ Ending is Ordered
 // the opening's unseen parties.
 type Endings = SortedMap<Ending, ByShape>
 
-// The two ways to follow a draw, which give the same odds.
-pub type Method = shapes | mixes
+// The three ways to follow a draw, which give the same odds.
+pub type Method = shapes | mixes | tails
 
 // Uses the quicker method unless one is given. The stop rule has no endings, so it uses shapes.
 pub fn odds_under(day: Day, rule: Rule, method: Method? = none) -> Odds {
@@ -90,6 +91,8 @@ pub fn odds_among(drawn: Applications?, quota: Quota, rule: Rule, method: Method
 
   // With no limit to cut them short, there'd be a great many openings, and they all end alike.
   if day.applications.people <= day.quota { return Tally.of_everyone(day, rule).odds() }
+
+  if method == :tails { return follow_tails(day, rule).odds() }
 
   // groups[n] is formed from the n smallest sizes.
   entries = day.applications.by_size

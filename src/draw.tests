@@ -8,17 +8,27 @@ type FewParties = List<SmallSize> where 1 <= it.size <= 7
 
 fn chances(odds: Odds) -> Text { odds.chances.map(chance => chance.exact_text()).join(" ") }
 
-// Left to choose, the program would try each day with only one of them.
-fn odds_by_both_methods(day: Day, rule: Rule) -> Odds {
+fn odds_by_shapes_and_mixes(day: Day, rule: Rule) -> Odds {
   odds = odds_under(day, rule, :shapes)
   expect odds_under(day, rule, :mixes) == odds
+  odds
+}
+
+fn figures(odds: Odds) -> List<Text> {
+  (odds.chances + [odds.unused, odds.usage, odds.over]).map(figure => figure.exact_text())
+}
+
+// Left to choose, the program would try each day with only one of them.
+fn odds_by_every_method(day: Day, rule: Rule) -> Odds {
+  odds = odds_by_shapes_and_mixes(day, rule)
+  expect figures(odds_under(day, rule, :tails)) == figures(odds)
   odds
 }
 
 // Each party is compared by itself, so this also shows that equal sizes have equal chances.
 fn expect_same_as_every_order(rule: Rule, quota: Int, sizes: [Int]) {
   day = day_of(quota, sizes.map(size => "{size}=1").join(" "))
-  odds = odds_by_both_methods(day, rule)
+  odds = odds_by_every_method(day, rule)
   totals = try_every_order(rule, quota, sizes)
 
   for party, size in sizes {
@@ -36,21 +46,21 @@ fn expect_same_as_every_order(rule: Rule, quota: Int, sizes: [Int]) {
 
 // The three orders by size are 223, 232 and 322. They admit 2 and 2, just 2, and just 3.
 test "stopping, worked by hand" {
-  odds = odds_by_both_methods(day_of(4, "2=2 3=1"), :stop)
+  odds = odds_by_every_method(day_of(4, "2=2 3=1"), :stop)
   expect chances(odds) == "1/2 1/3"
   expect odds.unused.exact_text() == "1"
 }
 
 // Here 232 goes on past the 3, and admits the second 2.
 test "skipping, worked by hand" {
-  odds = odds_by_both_methods(day_of(4, "2=2 3=1"), :skip)
+  odds = odds_by_every_method(day_of(4, "2=2 3=1"), :skip)
   expect chances(odds) == "2/3 1/3"
   expect odds.unused.exact_text() == "1/3"
 }
 
 // The first two parties always get in, and in 232 and 322 they're one over the quota.
 test "an overrun, worked by hand" {
-  odds = odds_by_both_methods(day_of(4, "2=2 3=1"), :overrun(1))
+  odds = odds_by_every_method(day_of(4, "2=2 3=1"), :overrun(1))
   expect chances(odds) == "2/3 2/3"
   expect odds.unused.exact_text() == "0"
   expect odds.over.exact_text() == "2/3"
@@ -58,7 +68,7 @@ test "an overrun, worked by hand" {
 
 // The party of 5 is never drawn. The party of 4 is, and ends the draw in 141 after one admission.
 test "stopping, with parties of the quota's size and larger, worked by hand" {
-  odds = odds_by_both_methods(day_of(4, "1=2 4=1 5=1"), :stop)
+  odds = odds_by_every_method(day_of(4, "1=2 4=1 5=1"), :stop)
   expect chances(odds) == "1/2 1/3 0"
   expect odds.unused.exact_text() == "5/3"
 }
@@ -94,7 +104,7 @@ test "the chances admit as many people as the draw whose cap is proved" (
 ) {
   rule = each(Rule.stop, Rule.skip, Rule.overrun(allowance))
   day = day_of(quota, sizes.map(size => "{size}=1").join(" "))
-  odds = odds_by_both_methods(day, rule)
+  odds = odds_by_every_method(day, rule)
 
   var parties = sizes.map(size => Int(size)), orders = List<List<PartySize>>()
   each_order(edit parties, 0, order => orders.push(order.map(size => PartySize(size))))
@@ -111,7 +121,7 @@ test "the chances admit as many people as the draw whose cap is proved" (
 }
 
 fn expect_same_as_one_at_a_time(rule: Rule, day: Day) {
-  odds = odds_by_both_methods(day, rule)
+  odds = odds_by_every_method(day, rule)
   totals = draw_one_at_a_time(rule, day.quota, day.applications.by_size)
 
   for index, entry in day.applications.by_size {
@@ -146,7 +156,7 @@ test "a crowded day, and one with many sizes, match drawing one at a time" {
 }
 
 // test/exact_days.py compares these days with a model, by whichever method is quicker.
-test "the two methods agree on days of up to 2,000 applications" {
+test "shapes and mixes agree on days of up to 2,000 applications" {
   set_time_limit(120s)
   (day, overrun) = each(
     (day_of(30, "1=300 2=800 3=300 4=400 5=3 6=200"), 2),
@@ -154,15 +164,20 @@ test "the two methods agree on days of up to 2,000 applications" {
     (day_of(60, "1=3 2=500 9=400 15=95 63=1 66=1"), 5),
     (day_of(149, "1=50 2=30 4=10"), 1),
   )
-  _ = odds_by_both_methods(day, each(Rule.skip, Rule.overrun(overrun)))
+  _ = odds_by_shapes_and_mixes(day, each(Rule.skip, Rule.overrun(overrun)))
+}
+
+test "a day of 30 parties that's just over its quota matches drawing one at a time" {
+  day = day_of(70 - each(1, 2, 5, 10, 11), "1=14 2=12 4=3 20=1")
+  expect_same_as_one_at_a_time(each(Rule.stop, Rule.skip, Rule.overrun(2)), day)
 }
 
 test "the largest numbers don't overflow" {
   most = Int.max_value()
-  expect chances(odds_by_both_methods(day_of(most, "1=2"), :stop)) == "1"
-  expect chances(odds_by_both_methods(day_of(1, "1={most}"), :skip)) == "1/{most}"
-  expect chances(odds_by_both_methods(day_of(most - 1, "1=1 {most - 1}=1"), :skip)) == "1/2 1/2"
-  expect chances(odds_by_both_methods(day_of(most - 1, "1=1 {most - 1}=1"), :overrun(most)))
+  expect chances(odds_by_every_method(day_of(most, "1=2"), :stop)) == "1"
+  expect chances(odds_by_shapes_and_mixes(day_of(1, "1={most}"), :skip)) == "1/{most}"
+  expect chances(odds_by_every_method(day_of(most - 1, "1=1 {most - 1}=1"), :skip)) == "1/2 1/2"
+  expect chances(odds_by_every_method(day_of(most - 1, "1=1 {most - 1}=1"), :overrun(most)))
     == "1/2 1"
 }
 

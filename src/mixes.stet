@@ -10,7 +10,7 @@ import ./rules { Rule }
 
 // For each number of places left, and of parties waiting in each size that fits, the chance of
 // getting there.
-type Reached = SortedMap<Int, Map<List<Int>, Nat>>
+pub type Reached = SortedMap<Int, Map<List<Int>, Nat>>
 
 pub fn follow_mixes(edit tally: Tally) {
   // A party that doesn't fit is forgotten, so it can't be one that would stop the draw.
@@ -19,8 +19,27 @@ pub fn follow_mixes(edit tally: Tally) {
 
   var reached = Reached.new()
   counts = tally.day.applications.by_size.map(entry => entry.count)
-  everyone = copy counts[..sizes_that_fit(tally, tally.day.quota)]
-  reached.get_or_insert(tally.day.quota, Map())[everyone] = tally.scale
+  reach(edit reached, tally, tally.day.quota, counts, tally.scale)
+  follow_from(edit tally, reached)
+}
+
+// Adds to the chance of having these places left and these parties waiting.
+pub fn reach(
+  edit reached: Reached,
+  tally: Tally,
+  places_left: Int,
+  take waiting: List<Int>,
+  chance: Nat,
+) {
+  waiting.truncate(sizes_that_fit(tally, places_left))
+  edit total = reached.get_or_insert(places_left, Map()).get_or_insert(waiting, Nat.zero())
+  total = total.add(chance)
+}
+
+// Follows draws that are under way to their ends.
+pub fn follow_from(edit tally: Tally, take reached: Reached) {
+  proved require tally.rule is not :stop
+  claim tally.rule == old tally.rule and tally.day == old tally.day
 
   // Every admission leaves fewer places, so all the ways to reach the last have been added up.
   while reached.pop_last() is some(next) {
@@ -54,9 +73,7 @@ fn admit_next(
       places_after = places_left - tally.day.applications.by_size[index].size
       var rest = copy waiting
       rest[index] -= 1
-      rest.truncate(sizes_that_fit(tally, places_after))
-      edit total = reached.get_or_insert(places_after, Map()).get_or_insert(rest, Nat.zero())
-      total = total.add(for_size)
+      reach(edit reached, tally, places_after, rest, for_size)
     }
   }
 }

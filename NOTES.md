@@ -18,6 +18,7 @@ None.
 12. A report without `--decimals` is the same as with `--decimals 2`.
 13. When counts or quotas are missing from a season's header, no report ignores a named column without the ranger being told.
 14. Invisible characters around a column's name never change a report.
+15. A day of up to 200 applications, in parties of up to 50, that's at most 10 people over its quota, takes two seconds at most.
 
 ## Other rules
 - The quota counts people, and each party is one ticket in the draw, whatever its size.

@@ -23,7 +23,7 @@ import ./odds {
   Day, Odds, Quota, Tally, accounts_for_every_place, is_within_bounds, respects_the_cap,
 }
 import ./rules { Rule }
-import ./tails { follow_tails }
+import ./tails { follow_tails, has_few_tails }
 
 // A point in an ending. Every step leads to one that's earlier in the order of these fields, so
 // taking the last one first means that all the ways to reach it have been added up.
@@ -43,7 +43,8 @@ type Endings = SortedMap<Ending, ByShape>
 // The three ways to follow a draw, which give the same odds.
 pub type Method = shapes | mixes | tails
 
-// Uses the quicker method unless one is given. The stop rule has no endings, so it uses shapes.
+// Uses the method that looks quickest unless one is given. The stop rule has no endings, so it uses
+// shapes in place of mixes.
 pub fn odds_under(day: Day, rule: Rule, method: Method? = none) -> Odds {
   claim result.rule == rule
   claim result.chances.size == day.applications.by_size.size
@@ -92,7 +93,9 @@ pub fn odds_among(drawn: Applications?, quota: Quota, rule: Rule, method: Method
   // With no limit to cut them short, there'd be a great many openings, and they all end alike.
   if day.applications.people <= day.quota { return Tally.of_everyone(day, rule).odds() }
 
-  if method == :tails { return follow_tails(day, rule).odds() }
+  if method == :tails or (method is none and has_few_tails(day)) {
+    return follow_tails(day, rule).odds()
+  }
 
   // groups[n] is formed from the n smallest sizes.
   entries = day.applications.by_size

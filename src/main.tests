@@ -376,6 +376,77 @@ test "with no size left to count, every gap is 0, and the tie goes to skip" with
   expect_report("-q 3 -o 1 -t 0 5=2 9=1", expected)
 }
 
+test "a day with a large party that's 3 people over its quota" with scenarios {
+  expected = """
+    61 parties (228 people) applied for 225 places. The usage target is 90.00%.
+
+    Rule                       skip    stop  overrun 2
+    Cap on people               225     225        227
+    Party of 1 (10 applied)  98.72%  97.53%     97.53%
+    Party of 2 (20 applied)  98.37%  97.53%     98.09%
+    Party of 3 (8 applied)   97.50%  97.50%     98.36%
+    Party of 4 (10 applied)  97.50%  97.50%     98.36%
+    Party of 5 (4 applied)   97.50%  97.50%     98.36%
+    Party of 6 (4 applied)   97.50%  97.50%     98.36%
+    Party of 7 (2 applied)   97.50%  97.50%     98.36%
+    Party of 8 (2 applied)   97.50%  97.50%     98.36%
+    Party of 40 (1 applied)  97.50%  97.50%     98.36%
+    Gap between sizes         1.22%   0.04%      0.83%
+    Expected unused places     2.23    2.69       1.39
+    Expected people over       0.00    0.00       0.46
+    Expected usage           99.01%  98.81%     99.38%
+    Meets the target            yes     yes        yes
+
+    Exact values                        skip           stop      overrun 2
+    Party of 1 (10 applied)      53296/53985  210617/215940  210617/215940
+    Party of 2 (20 applied)      53107/53985  210599/215940        359/366
+    Party of 3 (8 applied)         3509/3599      3509/3599          60/61
+    Party of 4 (10 applied)        3509/3599      3509/3599          60/61
+    Party of 5 (4 applied)         3509/3599      3509/3599          60/61
+    Party of 6 (4 applied)         3509/3599      3509/3599          60/61
+    Party of 7 (2 applied)         3509/3599      3509/3599          60/61
+    Party of 8 (2 applied)         3509/3599      3509/3599          60/61
+    Party of 40 (1 applied)        3509/3599      3509/3599          60/61
+    Gap between sizes              661/53985      77/215940    1783/215940
+    Expected unused places       24071/10797    58025/21594          85/61
+    Expected people over                   0              0      3339/7198
+    Expected usage           2405254/2429325  192025/194346      2728/2745
+
+    Recommended: stop. No rule that meets the target has a smaller gap.
+
+    """
+  expect_report("-q 225 1=10 2=20 3=8 4=10 5=4 6=4 7=2 8=2 40=1", expected)
+}
+
+test "a day of 181 applications that's 10 people over its quota" with scenarios {
+  expected = """
+    181 parties (588 people) applied for 578 places. The usage target is 90.00%.
+
+    Rule                       skip    stop  overrun 2
+    Cap on people               578     578        580
+    Party of 1 (30 applied)  98.93%  97.94%     98.15%
+    Party of 2 (60 applied)  98.33%  97.94%     98.28%
+    Party of 3 (25 applied)  98.15%  97.93%     98.50%
+    Party of 4 (35 applied)  98.02%  97.93%     98.38%
+    Party of 5 (10 applied)  97.98%  97.93%     98.35%
+    Party of 6 (12 applied)  97.95%  97.92%     98.31%
+    Party of 7 (3 applied)   97.93%  97.92%     98.30%
+    Party of 8 (5 applied)   97.92%  97.92%     98.28%
+    Party of 40 (1 applied)  97.92%  97.92%     98.28%
+    Gap between sizes         1.01%   0.02%      0.35%
+    Expected unused places     1.07    2.17       0.56
+    Expected people over       0.00    0.00       0.79
+    Expected usage           99.81%  99.62%     99.90%
+    Meets the target            yes     yes        yes
+
+    These are rounded from exact fractions, which are long. Add --exact to see them.
+
+    Recommended: stop. No rule that meets the target has a smaller gap.
+
+    """
+  expect_report("-q 578 1=30 2=60 3=25 4=35 5=10 6=12 7=3 8=5 40=1", expected)
+}
+
 test "with no decimal places, the percentages are whole and the amounts keep two" with scenarios {
   expected = """
     12 parties (55 people) applied for 9 places. The usage target is 90.00%.

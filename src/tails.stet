@@ -7,11 +7,28 @@
 import big { Nat }
 import ./applications { Entry }
 import ./fraction { divide_exactly, natural }
-import ./mixes { Reached, follow_from, reach }
+import ./mixes { Reached, estimate_mixes, follow_from, reach }
 import ./odds { Day, Tally }
 import ./rules { Rule }
 
 fn excess(day: Day) -> Int { day.applications.people - day.quota }
+
+// Whether there are fewer tails than shapes of opening, which the other methods begin by counting.
+// This only measures work, and no chance depends on it.
+pub fn has_few_tails(day: Day) -> Bool {
+  if excess(day) > day.quota { return false }
+
+  // There's a shape for each number of parties, and more as they're swapped for the next size up,
+  // one at a time. A group or else its complement fits in the quota, so half of them are openings.
+  parties = day.applications.parties()
+  var shapes = F64(parties), smaller = 0
+  for entry in day.applications.by_size {
+    smaller += entry.count
+    shapes += F64(smaller) * F64(parties - smaller)
+  }
+
+  estimate_mixes(day.applications.by_size, :skip, excess(day) - 1) < shapes / 2.0
+}
 
 // For some numbers of parties of each size, the chance that the order ends with just those.
 type Tails = Map<List<Int>, Nat>

@@ -15,6 +15,7 @@ DAYS = [
     (225, 3, {2: 1500, 7: 500}),
     (60, 5, {1: 3, 2: 500, 9: 400, 15: 95, 63: 1, 66: 1}),
     (149, 1, {1: 50, 2: 30, 4: 10}),  # There's room for all but one person.
+    (350, 3, {1: 60, 2: 25, 50: 5}),  # There's room for all but ten.
 ]
 
 

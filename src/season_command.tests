@@ -577,3 +577,13 @@ test "in any mix of options, no season is dropped, and any other's last value co
       }
   })
 }
+
+test "a count beyond the limit is refused as too large" with scenarios {
+  with_tool(() => {
+    in_file = run_on("date,size,count\n2027-07-04,2,9223372036854775808\n", "-q 6")
+    for outcome in [in_file, run_command("-q 6 2=9223372036854775808")] {
+      expect outcome.exit_code == 2 and outcome.stdout == ""
+      expect outcome.stderr.contains("too large")
+    }
+  })
+}

@@ -2,6 +2,7 @@
 import shlex
 import system { FakeEnv, FakeLog, FakeStdout }
 import server/scenarios { CommandResult, run_command }
+import ./models { Huge }
 import ./report_model { SmallDay, two_places }
 
 pub fn with_tool(scene: fn()) { scenarios.run(main, autostart: false, scene) }
@@ -638,6 +639,25 @@ test "the first mistyped entry is quoted" with scenarios {
   with_tool(() => {
     expect_bad_entry("-q 10 1=5 2=5 4-3 6=1", "4-3")
     expect_bad_entry("-q 10 1=5 0=7 2=x", "0=7")
+  })
+}
+
+test "a number beyond the limit is refused for its size, wherever it's given" (huge: Huge)
+    with scenarios {
+  number = huge.digits()
+  too_large = "SIZE=COUNT has a number that's too large: the limit is 9223372036854775807"
+  with_tool(() => {
+    for entry in ["2={number}", "{number}=2", "{number}={number}"] {
+      expect_refusal("-q 6 1=1 {entry} x", "{too_large}, but got \"{entry}\"")
+    }
+
+    for entry in ["{number}", "{number}=", "x={number}", "2={number}.0", "2={number}=1"] {
+      expect_bad_entry("-q 6 {entry}", entry)
+    }
+
+    for option in ["--quota", "--overrun", "--decimals"] {
+      expect_refusal("-q 6 {option} {number} 1=1", "{option} is out of range")
+    }
   })
 }
 

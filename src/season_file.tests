@@ -1,3 +1,5 @@
+import ./models { Huge }
+
 fn days_in(contents: [u8], usual_quota: Quota? = 6) -> List<Text> {
   read_season(contents, usual_quota).days.map(dated => {
     entries = dated.day.applications.by_size.map(entry => "{entry}").join(" ")
@@ -53,11 +55,25 @@ test "a bad date is quoted" {
 
 test "a bad number is quoted" {
   (name, least) = each(("size", 1), ("count", 0), ("quota", 1))
-  value = each("{least - 1}", "x", "2.0", "1 2", "9223372036854775808", "99999999999999999999")
+  value = each("{least - 1}", "x", "2.0", "1 2", "+9223372036854775808", "99999999999999999999x")
   cells =
     ["size", "count", "quota"].map(other => copy (if other == name { value[..] } else { "1" }))
   expect refusal("date,size,count,quota\n2027-07-04,{cells.join(",")}")
     == "line 2: the {name} must be a whole number of at least {least}, but got \"{value}\""
+}
+
+test "a number beyond the limit is quoted as too large" (huge: Huge) {
+  name = each("size", "count", "quota")
+  value = each("9223372036854775808", "99999999999999999999", huge.digits())
+  cells =
+    ["size", "count", "quota"].map(other => copy (if other == name { value[..] } else { "1" }))
+  expect refusal("date,size,count,quota\n2027-07-04,{cells.join(",")}")
+    == "line 2: the {name} is too large: the limit is 9223372036854775807, but got \"{value}\""
+}
+
+test "the limit itself isn't too large, however many zeros lead it" {
+  expect days_in("date,size,quota\n2027-07-04,{"0".repeat(40)}2,009223372036854775807")
+    == ["2027-07-04 -q 9223372036854775807 2=1"]
 }
 
 test "a row needs a size even if it has no parties" {

@@ -34,7 +34,8 @@ None.
 - Entries for the same size are added up. A size with a count of 0 is left out of the report and the gap. A day with no parties is refused.
 - A bad entry is quoted as it was typed, except that control characters and bytes that aren't UTF-8 are escaped. An argument such as `-x=3` is reported as an unknown option.
 - The quota, the overrun and a day's total number of people each have to fit in a signed 64-bit number. There's no other limit, so a season's totals may be larger.
-- Within those, no day is refused for its size or warned that it may run out of memory, and no chance is ever estimated. README.md gives the sizes that are practical.
+- A size, count or quota in an entry or a season's file that's plain digits, but beyond that limit, is refused as `too large`.
+- Within those limits, no day is refused for its size or warned that it may run out of memory, and no chance is ever estimated. README.md gives the sizes that are practical.
 - Exact fractions are printed when their table fits in 80 columns, and otherwise only with `--exact`.
 - Percentages in the first table are rounded from their exact values to `--decimals` places, from 0 to 6, halves up. The target, the unused places and the people over always have two.
 - A figure that would wrongly look like nothing or like certainty is shown as a bound: `<0.01`, and `<0.01%` or `>99.99%` with two places, `<1%` or `>99%` with none, and so on.

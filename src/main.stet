@@ -2,7 +2,7 @@ import cli
 import io
 import system
 import time { Date }
-import ./applications { Applications, Entry, parties_of_size }
+import ./applications { Applications, Entry, has_too_large_number, parties_of_size, too_large }
 import ./draw { odds_under }
 import ./odds { Day, Quota }
 import ./recommend { Target }
@@ -72,17 +72,19 @@ fn missing_quota() -> cli.Error? {
 // bad --day leaves out the date.
 fn naming_bad_value(mistake: cli.Error) -> cli.Error {
   if mistake.reason is not :invalid { return mistake }
-  rule = if mistake.name == "SIZE=COUNT" {
-    "SIZE=COUNT {Entry.misfit}"
-  } else if mistake.name == "--day" {
-    "--day {Date.misfit}"
-  } else {
-    return mistake
-  }
+  if mistake.name != "SIZE=COUNT" and mistake.name != "--day" { return mistake }
 
   position = mistake.position else panic("an invalid value has a position")
-  message = "{rule}, but got \"{Env.args()[position]}\""
-  cli.invalid("permit-odds", system.unquoted_line(message))
+  value: Text = "{Env.args()[position]}"
+  rule = if mistake.name == "--day" {
+    "--day {Date.misfit}"
+  } else if has_too_large_number(value) {
+    "SIZE=COUNT has a number that's {too_large}"
+  } else {
+    "SIZE=COUNT {Entry.misfit}"
+  }
+
+  cli.invalid("permit-odds", system.unquoted_line("{rule}, but got \"{value}\""))
 }
 
 // Options keeps just the last, and a List there would have --help say that it can be repeated. In a

@@ -645,10 +645,10 @@ test "the first mistyped entry is quoted" with scenarios {
 test "a number beyond the limit is refused for its size, wherever it's given" (huge: Huge)
     with scenarios {
   number = huge.digits()
-  too_large = "SIZE=COUNT has a number that's too large: the limit is 9223372036854775807"
+  reason = "SIZE=COUNT has a number that's too large: the limit is 9223372036854775807"
   with_tool(() => {
     for entry in ["2={number}", "{number}=2", "{number}={number}"] {
-      expect_refusal("-q 6 1=1 {entry} x", "{too_large}, but got \"{entry}\"")
+      expect_refusal("-q 6 1=1 {entry} x", "{reason}, but got \"{entry}\"")
     }
 
     for entry in ["{number}", "{number}=", "x={number}", "2={number}.0", "2={number}=1"] {

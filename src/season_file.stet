@@ -2,7 +2,7 @@
 import csv
 import time { Date }
 import unicode
-import ./applications { Applications, Entry, parties_of_size }
+import ./applications { Applications, Entry, is_too_large, parties_of_size, too_large }
 import ./headings { Column, with_plain_header }
 import ./odds { Day, Quota }
 import ./season { DatedDay }
@@ -93,6 +93,7 @@ fn Cells.number(self, at: Size, name: Str, least: Int) -> Int {
     return Int(digits)
   }
 
+  if is_too_large(@values[at]) { fail @bad_value(at, "the {name} is {too_large}") }
   fail @bad_value(at, "the {name} must be a whole number of at least {least}")
 }
 

@@ -627,7 +627,7 @@ test "a mistake is explained, and exits with 2" with scenarios {
 
 test "a missing quota is reported before a bad value, unless there's a season" with scenarios {
   with_tool(() => {
-    for mistake in ["4-3", "-o x 1=1", "-t 200 1=1", "--decimals 1 4-3"] {
+    for mistake in ["4-3", "-o x 1=1", "-t 200 1=1", "-t 200 1=5 4-3", "--decimals 1 4-3"] {
       expect_refusal(mistake, "--quota is needed")
     }
 
@@ -696,4 +696,110 @@ test "a report that can't be written is explained, and exits with 1"
   expect main() == 1
   expect Log.lines
     == [`permit-odds: the output is incomplete: "standard output": the system reported an error`]
+}
+
+test "--exact lists every value of a day whose fractions are long" with scenarios {
+  expected = """
+    101 parties (282 people) applied for 8 places. The usage target is 90.00%.
+
+    Rule                        skip    stop  overrun 2
+    Cap on people                  8       8         10
+    Party of 1 (20 applied)    5.73%   3.15%      3.37%
+    Party of 2 (31 applied)    3.70%   2.94%      3.39%
+    Party of 4 (50 applied)    2.28%   2.28%      2.95%
+    Gap between sizes          3.45%   0.87%      0.44%
+    Expected unused places      0.00    0.99       0.00
+    Expected people over        0.00    0.00       0.68
+    Expected usage           100.00%  87.61%    100.00%
+    Meets the target             yes      no        yes
+
+    Exact values
+    Party of 1 (20 applied), skip: 1177557816049/20549916802800
+    Party of 1 (20 applied), stop: 8037144961/255278469600
+    Party of 1 (20 applied), overrun 2: 7619920229693/226049084830800
+    Party of 2 (31 applied), skip: 76066833041/2054991680280
+    Party of 2 (31 applied), stop: 10149073/345638160
+    Party of 2 (31 applied), overrun 2: 306481625585/9041963393232
+    Party of 4 (50 applied), skip: 1805557/79208745
+    Party of 4 (50 applied), stop: 1805557/79208745
+    Party of 4 (50 applied), overrun 2: 374404909/12673399200
+    Gap between sizes, skip: 709124107969/20549916802800
+    Gap between sizes, stop: 15526648807/1786949287200
+    Gap between sizes, overrun 2: 1967934960493/452098169661600
+    Expected unused places, skip: 0
+    Expected unused places, stop: 44263423991/44673732180
+    Expected unused places, overrun 2: 0
+    Expected people over, skip: 0
+    Expected people over, stop: 0
+    Expected people over, overrun 2: 15466687747991/22604908483080
+    Expected usage, skip: 1
+    Expected usage, stop: 313126433449/357389857440
+    Expected usage, overrun 2: 1
+
+    Recommended: overrun 2. No rule that meets the target has a smaller gap.
+
+    """
+  expect_report("-q 8 --exact 1=20 2=31 4=50", expected)
+}
+
+test "repeated options and sizes may stand anywhere among the entries" with scenarios {
+  expected = """
+    3 parties (7 people) applied for 4 places. The usage target is 91.67%.
+
+    Rule                       skip    stop  overrun 0
+    Cap on people                 4       4          4
+    Party of 2 (2 applied)   66.67%  50.00%     66.67%
+    Party of 3 (1 applied)   33.33%  33.33%     33.33%
+    Gap between sizes        33.33%  16.67%     33.33%
+    Expected unused places     0.33    1.00       0.33
+    Expected people over       0.00    0.00       0.00
+    Expected usage          <91.67%  75.00%    <91.67%
+    Meets the target             no      no         no
+
+    Exact values             skip  stop  overrun 0
+    Party of 2 (2 applied)    2/3   1/2        2/3
+    Party of 3 (1 applied)    1/3   1/3        1/3
+    Gap between sizes         1/3   1/6        1/3
+    Expected unused places    1/3     1        1/3
+    Expected people over        0     0          0
+    Expected usage          11/12   3/4      11/12
+
+    Recommended: none. No rule meets the usage target.
+
+    """
+  expect_report("-q 9 -t 50 2=1 3=1 7=0 2=1 -q 4 -o 0 -t 91.67", expected)
+}
+
+test "a usage that meets the target, but is rounded to below it, is marked" with scenarios {
+  expected = """
+    23 parties (111 people) applied for 12 places. The usage target is 91.25%.
+
+    Rule                     skip  stop  overrun 1
+    Cap on people              12    12         13
+    Party of 3 (9 applied)    15%   11%        15%
+    Party of 6 (14 applied)    9%    9%         9%
+    Gap between sizes          6%    2%         6%
+    Expected unused places   0.00  1.02       0.00
+    Expected people over     0.00  0.00       0.00
+    Expected usage           100%  >91%       100%
+    Meets the target          yes   yes        yes
+
+    Exact values                 skip       stop  overrun 1
+    Party of 3 (9 applied)    116/759   436/3795    116/759
+    Party of 6 (14 applied)  166/1771   166/1771   166/1771
+    Gap between sizes        314/5313  562/26565   314/5313
+    Expected unused places          0  1296/1265          0
+    Expected people over            0          0          0
+    Expected usage                  1  1157/1265          1
+
+    Recommended: stop. No rule that meets the target has a smaller gap.
+
+    """
+  expect_report("-q 12 -o 1 -t 91.25 --decimals 0 3=9 6=14", expected)
+}
+
+test "an entry just beyond the limit is quoted, with the limit" with scenarios {
+  reason = "SIZE=COUNT has a number that's too large: the limit is 9223372036854775807"
+  entry = "2=9223372036854775808"
+  with_tool(() => expect_refusal("-q 6 1=1 {entry}", "{reason}, but got \"{entry}\""))
 }

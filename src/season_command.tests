@@ -266,8 +266,9 @@ test "a mistake about a season is explained, and exits with 2" with scenarios {
 }
 
 test "a file that can't be read is named, and exits with 1" with scenarios {
+  quota = each("", "-q 6")
   with_tool(() => {
-    expect run_command("--season lost.csv") == CommandResult {
+    expect run_command("--season lost.csv {quota}") == CommandResult {
       exit_code: 1,
       stderr: "permit-odds: \"lost.csv\": no such file or folder\n",
     }
@@ -312,6 +313,8 @@ test "--day needs a valid season, with parties on that date" with scenarios {
       == refused("2027-07-04 has no quota, so give it one or add --quota")
     expect run_on(export_lines.join("\n"), "--day 2027-07-11")
       == refused("there are no applications for 2027-07-11")
+    expect run_on(september, "--day 2027-09-07")
+      == refused("there are no applications for 2027-09-07")
     expect run_on(export_lines.join("\n"), "--day 2027-02-29")
       == refused(`--day must be a date, such as 2026-01-02, but got "2027-02-29" (see --help)`)
     for rest in ["", "-q 6 2=1"] {
@@ -586,4 +589,53 @@ test "a count beyond the limit is refused as too large" with scenarios {
       expect outcome.stderr.contains("too large")
     }
   })
+}
+
+// The 4th and the 6th are alike. The 4th's quota is on a row with no parties, and the 7th has
+// nobody.
+const september = """
+  date,size,count,quota
+  2027-09-06,2,2,4
+  2027-09-06,3,1,
+  2027-09-05,1,3,2
+  2027-09-04,3,1,
+  2027-09-04,2,2,
+  2027-09-04,5,0,4
+  2027-09-07,2,0,
+
+  """
+
+test "a date with no parties isn't counted, and the earlier of two widest days is named"
+    with scenarios {
+  expected = """
+    9 parties (17 people) applied on 3 days. The usage target is 90.00%.
+    The figures cover 3 busy days: 9 parties (17 people) for 10 places.
+
+    Rule                          skip        stop   overrun 2
+    Allowed over each day            0           0           2
+    Party of 1 (3 applied)      66.67%      66.67%      66.67%
+    Party of 2 (4 applied)      66.67%      50.00%      66.67%
+    Party of 3 (2 applied)      33.33%      33.33%      66.67%
+    Average daily gap           22.22%      11.11%       0.00%
+    Widest daily gap            33.33%      16.67%       0.00%
+    Widest on               2027-09-04  2027-09-04  2027-09-04
+    Expected unused places        0.67        2.00        0.00
+    Expected people over          0.00        0.00        1.33
+    Expected usage              93.33%      80.00%     100.00%
+    Meets the target               yes          no         yes
+
+    Exact values             skip  stop  overrun 2
+    Party of 1 (3 applied)    2/3   2/3        2/3
+    Party of 2 (4 applied)    2/3   1/2        2/3
+    Party of 3 (2 applied)    1/3   1/3        2/3
+    Average daily gap         2/9   1/9          0
+    Widest daily gap          1/3   1/6          0
+    Expected unused places    2/3     2          0
+    Expected people over        0     0        4/3
+    Expected usage          14/15   4/5          1
+
+    Recommended: overrun 2. No rule that meets the target has a smaller gap.
+
+    """
+  expect_season(september, "", expected)
 }

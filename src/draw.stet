@@ -22,7 +22,7 @@ import ./mixes { estimate_mixes, follow_mixes }
 import ./odds {
   Day, Odds, Quota, Tally, accounts_for_every_place, is_within_bounds, respects_the_cap,
 }
-import ./rules { Rule }
+import ./rules { Places, Rule, compared_rules }
 import ./tails { follow_tails, has_few_tails }
 
 // A point in an ending. Every step leads to one that's earlier in the order of these fields, so
@@ -42,6 +42,16 @@ type Endings = SortedMap<Ending, ByShape>
 
 // The three ways to follow a draw, which give the same odds.
 pub type Method = shapes | mixes | tails
+
+pub fn compared_odds(day: Day, overrun: Places) -> List<Odds> {
+  // The rules are spelled out here, so that this checks `compared_rules` too.
+  claim result.size == 3
+    and result[0] == odds_under(day, :skip)
+    and result[1] == odds_under(day, :stop)
+    and result[2] == odds_under(day, :overrun(overrun))
+
+  compared_rules(overrun).map(rule => odds_under(day, rule))
+}
 
 // Uses the method that looks quickest unless one is given. The stop rule has no endings, so it uses
 // shapes in place of mixes.

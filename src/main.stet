@@ -3,10 +3,9 @@ import io
 import system
 import time { Date }
 import ./applications { Applications, Entry, has_too_large_number, parties_of_size, too_large }
-import ./draw { odds_under }
 import ./odds { Day, Quota }
 import ./recommend { Target }
-import ./report { report }
+import ./report { day_report }
 import ./rounding { Decimals }
 import ./rules { Places }
 import ./season_file { read_season }
@@ -99,22 +98,14 @@ fn print(text: Str) -> u8 {
   0
 }
 
-fn day_report(day: Day, options: Options) -> Text {
-  compared = [
-    odds_under(day, :skip),
-    odds_under(day, :stop),
-    odds_under(day, :overrun(options.overrun)),
-  ]
-  report(day, compared, options.target, options.decimals, options.exact)
-}
-
 fn run_entries(options: Options) -> u8 {
   applications = Applications(options.entries) catch problem {
     return cli.report(cli.invalid("permit-odds", problem.message))
   }
 
   quota = options.quota else panic("the options have a season or a quota")
-  print(day_report(Day { quota, applications }, options))
+  day = Day { quota, applications }
+  print(day_report(day, options.overrun, options.target, options.decimals, options.exact))
 }
 
 fn name_ignored_columns(names: [Text]) {
@@ -132,7 +123,7 @@ fn run_season(path: Path, options: Options) -> u8 {
   text = if options.day is some(date) {
     chosen = season.days.first_where(dated => dated.date == date)
       else return io.report(2, "permit-odds: there are no applications for {date}")
-    day_report(chosen.day, options)
+    day_report(chosen.day, options.overrun, options.target, options.decimals, options.exact)
   } else {
     season_report(season.days, options.overrun, options.target, options.decimals, options.exact)
   }
@@ -153,7 +144,7 @@ fn main() -> u8 {
   claim run_season called
     or Applications.new never returned _
     or io.with_stdout failed _
-    or (result == 0 and any report(_, _, _, _, _) returned text { io.printed() == text.bytes })
+    or (result == 0 and any day_report(_, _, _, _, _) returned text { io.printed() == text.bytes })
 
   // So it does with --day, for any date that has a party in a valid season.
   claim not (any cli.read<Options>(_, _, _, _, _) returned options {
@@ -162,10 +153,10 @@ fn main() -> u8 {
     }
   })
     or io.with_stdout failed _
-    or (result == 0 and any report(_, _, _, _, _) returned text { io.printed() == text.bytes })
+    or (result == 0 and any day_report(_, _, _, _, _) returned text { io.printed() == text.bytes })
 
-  // The report is of all three rules, for the day and the target that the ranger gave.
-  claim before report(day, compared, target, decimals, exact) {
+  // The report is for the day, the overrun and the settings that the ranger gave.
+  claim before day_report(day, overrun, target, decimals, exact) {
     any cli.read<Options>(_, _, _, _, _) returned options {
       (if options.season is none {
         day.quota == options.quota and every size: Int {
@@ -176,13 +167,10 @@ fn main() -> u8 {
           any dated in season.days { dated.date == options.day and dated.day == day }
         }
       })
+        and overrun == options.overrun
         and target == options.target
         and decimals == options.decimals
         and exact == options.exact
-        and compared.size == 3
-        and compared[0] == odds_under(day, :skip)
-        and compared[1] == odds_under(day, :stop)
-        and compared[2] == odds_under(day, :overrun(options.overrun))
     }
   }
 

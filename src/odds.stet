@@ -2,7 +2,7 @@
 import big { Nat }
 import ./applications { Applications, Entry, people_in }
 import ./fraction { Fraction, natural }
-import ./rules { Rule }
+import ./rules { Places, Rule, compared_rules }
 
 pub type Quota = Int where it >= 1
 pub data Day { quota: Quota, applications: Applications }
@@ -16,6 +16,23 @@ pub fn Day.sizes_drawn(self, rule: Rule) -> Size {
 
   by_size = @applications.by_size
   by_size.find_where(entry => rule.sets_aside(@quota, entry.size)) else by_size.size
+}
+
+// How many sizes, from the smallest up, at least one of the compared rules can admit. These are the
+// sizes that count, for a day and for a season.
+pub fn Day.sizes_admissible(self, overrun: Places) -> Size {
+  claim result <= @applications.by_size.size
+  claim every index, entry in @applications.by_size {
+    (index < result)
+      == any rule in compared_rules(overrun) { entry.size <= @quota + rule.allowance() }
+  }
+
+  // No rule has a higher cap than the overrun.
+  @sizes_drawn(:overrun(overrun))
+}
+
+pub fn Day.admissible(self, overrun: Places) -> [Entry] {
+  @applications.by_size[..@sizes_admissible(overrun)]
 }
 
 pub data Odds {

@@ -1,8 +1,8 @@
 // Proves that parties that no rule can admit make no difference to anyone else. Nothing here runs.
 import ./applications { Applications, Entry, parties_of_size }
-import ./draw { odds_under }
+import ./draw { compared_odds, odds_under }
 import ./odds { Day, Odds }
-import ./recommend { Target, day_standings, gap, judged_odds, recommend, sizes_admissible }
+import ./recommend { Target, day_standings, gap, recommend }
 import ./rules { Places, Rule }
 
 // Whether two days differ only in parties that are larger than `cap`.
@@ -89,7 +89,6 @@ pub proof fn a_rule_ignores_parties_above_its_cap(
   }
 }
 
-// `ours` and `theirs` are the two days' odds, as main compares them.
 pub proof fn parties_that_no_rule_admits_change_nothing(
   day: Day,
   other: Day,
@@ -99,26 +98,26 @@ pub proof fn parties_that_no_rule_admits_change_nothing(
   target: Target,
 ) {
   require alike_up_to(day.quota + overrun, day, other)
-  require ours.size == 3, theirs.size == 3
-  require ours[0] == odds_under(day, :skip), theirs[0] == odds_under(other, :skip)
-  require ours[1] == odds_under(day, :stop), theirs[1] == odds_under(other, :stop)
-  require ours[2] == odds_under(day, :overrun(overrun))
-  require theirs[2] == odds_under(other, :overrun(overrun))
+  require ours == compared_odds(day, overrun), theirs == compared_odds(other, overrun)
 
   // Each rule has the same unused places, people over, usage, and chances for the other sizes. So
   // the gaps are the same, and the advice.
-  claim if judged_odds(day, ours) returns judged {
-    if judged_odds(other, theirs) returns others {
-      judged == others
-        and (every at in 0..3 { gap(judged[at]) == gap(others[at]) })
-        and recommend(day_standings(day, ours), target)
-          == recommend(day_standings(other, theirs), target)
+  claim every at in 0..3 {
+    if ours[at].for_smallest(day.sizes_admissible(overrun)) returns judged {
+      if theirs[at].for_smallest(other.sizes_admissible(overrun)) returns others {
+        judged == others and gap(judged) == gap(others)
+      }
     }
   }
 
-  sizes = day.sizes_drawn(:overrun(overrun))
+  claim if day_standings(day, overrun, ours) returns standings {
+    if day_standings(other, overrun, theirs) returns others {
+      recommend(standings, target) == recommend(others, target)
+    }
+  }
+
+  sizes = day.sizes_admissible(overrun)
   the_same_parties_are_drawn(day, other, :overrun(overrun))
-  prove sizes_admissible(day, ours) == sizes and sizes_admissible(other, theirs) == sizes
   a_rule_ignores_parties_above_its_cap(day, other, :skip, ours[0], theirs[0], sizes)
   a_rule_ignores_parties_above_its_cap(day, other, :stop, ours[1], theirs[1], sizes)
   a_rule_ignores_parties_above_its_cap(day, other, :overrun(overrun), ours[2], theirs[2], sizes)

@@ -1,7 +1,7 @@
 // Chooses among the rules. Everything here is compared exactly.
 import ./fraction { Fraction, at_most, at_most_is_transitive, is_difference, is_equal }
 import ./odds { Day, Odds }
-import ./rules { Rule }
+import ./rules { Places, Rule }
 
 pub type Percent = Decimal(2)
 
@@ -32,26 +32,6 @@ fn highest(chances: [Fraction]) -> Fraction {
   high
 }
 
-// How many sizes, from the smallest up, at least one of the rules can admit.
-pub fn sizes_admissible(day: Day, compared: [Odds]) -> Size {
-  claim result <= day.applications.by_size.size
-  claim every index, entry in day.applications.by_size {
-    (index < result) == any odds in compared { entry.size <= day.quota + odds.rule.allowance() }
-  }
-
-  compared.map(odds => day.sizes_drawn(odds.rule)).max() else 0
-}
-
-// The odds that the rules are judged by, which leave out the sizes that no rule can admit.
-pub fn judged_odds(day: Day, compared: [Odds]) -> List<Odds> {
-  claim result.size == compared.size and every at, judged in result {
-    judged == compared[at].for_smallest(sizes_admissible(day, compared))
-  }
-
-  sizes = sizes_admissible(day, compared)
-  compared.map(odds => odds.for_smallest(sizes))
-}
-
 // The best of the chances, less the worst.
 pub fn gap(odds: Odds) -> Fraction {
   claim if odds.chances.size <= 1 { result.numerator.value() == 0 }
@@ -66,19 +46,26 @@ pub fn gap(odds: Odds) -> Fraction {
   highest(odds.chances).minus(lowest(odds.chances))
 }
 
+// A rule's gap on one day, which leaves out the sizes that no rule can admit.
+pub fn day_gap(day: Day, overrun: Places, odds: Odds) -> Fraction {
+  gap(odds.for_smallest(day.sizes_admissible(overrun)))
+}
+
 // All that a rule is judged by.
 pub data Standing { rule: Rule, gap: Fraction, usage: Fraction }
 
-pub fn standing(odds: Odds) -> Standing {
-  Standing { rule: odds.rule, gap: gap(odds), usage: odds.usage }
-}
-
-pub fn day_standings(day: Day, compared: [Odds]) -> List<Standing> {
-  claim result.size == compared.size and every at, judged in judged_odds(day, compared) {
-    result[at] == Standing { rule: judged.rule, gap: gap(judged), usage: judged.usage }
+pub fn day_standings(day: Day, overrun: Places, compared: [Odds]) -> List<Standing> {
+  spec sizes = day.sizes_admissible(overrun)
+  claim result.size == compared.size and every at, odds in compared {
+    result[at]
+      == Standing { rule: odds.rule, gap: gap(odds.for_smallest(sizes)), usage: odds.usage }
   }
 
-  judged_odds(day, compared).map(standing)
+  compared.map(odds => Standing {
+    rule: odds.rule,
+    gap: day_gap(day, overrun, odds),
+    usage: odds.usage,
+  })
 }
 
 spec fn reaches(usage: Fraction, target: Target) -> Bool {

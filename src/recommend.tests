@@ -1,5 +1,3 @@
-import ./rules { Rule }
-
 // The usage and the chances are percentages.
 fn odds_of(rule: Rule, usage: Int, chances: [Int]) -> Odds {
   Odds {
@@ -12,7 +10,9 @@ fn odds_of(rule: Rule, usage: Int, chances: [Int]) -> Odds {
 }
 
 fn choice_among(candidates: [Odds], target: Target) -> Size? {
-  recommend(candidates.map(standing), target)
+  standings =
+    candidates.map(odds => Standing { rule: odds.rule, gap: gap(odds), usage: odds.usage })
+  recommend(standings, target)
 }
 
 test "the gap is between the best and the worst chance, wherever they are" {

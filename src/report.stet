@@ -1,10 +1,11 @@
 // Lays out the comparison of the rules for a ranger to read.
 import unicode
+import ./draw { compared_odds }
 import ./fraction { Fraction }
 import ./odds { Day, Odds }
-import ./recommend { Standing, Target, day_standings, gap, judged_odds, meets, recommend }
+import ./recommend { Standing, Target, day_standings, meets, recommend }
 import ./rounding { Decimals, amount_text, percent_text }
-import ./rules { PartySize, Rule }
+import ./rules { PartySize, Places, Rule, compared_rules }
 
 fn rule_name(rule: Rule) -> Text {
   match rule {
@@ -44,13 +45,13 @@ pub fn place_measures(compared: [Odds]) -> List<Measure> {
   ]
 }
 
-fn measures_of(day: Day, compared: [Odds]) -> List<Measure> {
+fn measures_of(day: Day, compared: [Odds], standings: [Standing]) -> List<Measure> {
   var measures = List<Measure>()
   for index, entry in day.applications.by_size {
     measures.push(size_measure(compared, index, entry.size, entry.count))
   }
 
-  gaps = judged_odds(day, compared).map(gap)
+  gaps = standings.map(standing => standing.gap)
   measures.push(Measure { label: "Gap between sizes", unit: :chance, values: gaps })
   measures + place_measures(compared)
 }
@@ -122,17 +123,19 @@ pub fn exact_values(compared: [Odds], measures: [Measure], shows_long_fractions:
 
 // A size that only some rules bar has a chance of 0 under them, so their gaps then say little about
 // the other sizes. `when` leads into each sentence.
-pub fn warnings(day: Day, rules: [Rule], when: Str = "") -> Text {
+pub fn warnings(day: Day, overrun: Places, when: Str = "") -> Text {
   // There's a warning just when some party is larger than some rule's cap.
   claim (result == "") == every entry in day.applications.by_size {
-    every rule in rules { entry.size <= day.quota + rule.allowance() }
+    every rule in compared_rules(overrun) { entry.size <= day.quota + rule.allowance() }
   }
 
+  rules = compared_rules(overrun)
+  sizes_in_gap = day.sizes_admissible(overrun)
   var text = ""
-  for entry in day.applications.by_size {
-    barring = rules.filter(rule => not rule.admits(day.quota, entry.size))
+  for index, entry in day.applications.by_size {
+    barring = rules.filter(rule => rule.sets_aside(day.quota, entry.size))
     if barring.is_empty() { continue }
-    rules_and_effect = if barring.size == rules.size {
+    rules_and_effect = if index >= sizes_in_gap {
       "any rule, so it's left out of the gap"
     } else {
       "{barring.map(rule_name).join(" or ")}, and its 0% sets the gap"
@@ -155,40 +158,55 @@ pub fn recommendation(standings: [Standing], target: Target) -> Text {
   line_recommending(standings[chosen].rule)
 }
 
-pub fn report(
+fn tables(
   day: Day,
   compared: [Odds],
+  standings: [Standing],
   target: Target,
   decimals: Decimals,
   shows_long_fractions: Bool,
 ) -> Text {
+  measures = measures_of(day, compared, standings)
+  caps = compared.map(odds => "{i128(day.quota) + odds.rule.allowance()}")
+  rows = [Row { label: "Cap on people", cells: caps }] + rounded_rows(measures, target, decimals)
+  exact = exact_values(compared, measures, shows_long_fractions)
+  "{rounded_table(compared, rows, target)}\n{exact}"
+}
+
+pub fn day_report(
+  day: Day,
+  overrun: Places,
+  target: Target,
+  decimals: Decimals,
+  shows_long_fractions: Bool,
+) -> Text {
+  // The tables are of all three rules, on this day.
+  claim before tables(shown_day, shown_odds, _, _, _, _) {
+    shown_day == day and shown_odds == compared_odds(day, overrun)
+  }
+
   // Wherever the report judges a rule, it goes by the ranger's target and an unrounded usage.
   claim before meets(usage, judged_by) {
-    judged_by == target and any odds in compared { odds.usage == usage }
+    judged_by == target and any odds in compared_odds(day, overrun) { odds.usage == usage }
   }
 
   // The last line names the rule that was chosen.
-  claim if recommend(day_standings(day, compared), target) is some(chosen) {
-    result.ends_with(line_recommending(compared[chosen].rule))
+  claim if recommend(day_standings(day, overrun, compared_odds(day, overrun)), target)
+      is some(chosen) {
+    result.ends_with(line_recommending(compared_odds(day, overrun)[chosen].rule))
   } else {
     result.ends_with(line_recommending_none)
   }
 
+  compared = compared_odds(day, overrun)
+  standings = day_standings(day, overrun, compared)
   parties = day.applications.parties().with_noun("party", "parties")
   people = day.applications.people.with_noun("person", "people")
   places = day.quota.with_noun("place", "places")
-  measures = measures_of(day, compared)
-  rules = compared.map(odds => odds.rule)
-  caps = Row {
-    label: "Cap on people",
-    cells: rules.map(rule => "{i128(day.quota) + rule.allowance()}"),
-  }
-
   sections: List<Text> = [
     "{parties} ({people}) applied for {places}. The usage target is {target}%.\n",
-    rounded_table(compared, [caps] + rounded_rows(measures, target, decimals), target),
-    exact_values(compared, measures, shows_long_fractions),
-    warnings(day, rules) + recommendation(day_standings(day, compared), target),
+    tables(day, compared, standings, target, decimals, shows_long_fractions),
+    warnings(day, overrun) + recommendation(standings, target),
   ]
   sections.join("\n")
 }

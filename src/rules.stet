@@ -5,6 +5,7 @@ pub type Places = Int where it >= 0
 
 pub type Rule = skip | stop | overrun(Places)
 
+// The rules of every report, in the order of its columns.
 pub fn compared_rules(overrun: Places) -> List<Rule> { [:skip, :stop, :overrun(overrun)] }
 
 // There's no verdict that admits part of a party.
@@ -20,7 +21,8 @@ pub fn Rule.allowance(self) -> Places {
   }
 }
 
-// Whether a party is larger than the rule's cap, and so takes no part in its draw.
+// Whether a party is larger than the rule's cap, and so takes no part in its draw. Which sizes
+// count in a gap, make a day busy or get a warning all follows from this.
 pub fn Rule.sets_aside(self, quota: Places, size: PartySize) -> Bool {
   claim result == (size > quota + @allowance())
 

@@ -4,15 +4,10 @@ import ./applications { Entry }
 import ./draw { odds_under }
 import ./fraction { Fraction, Weighted, at_most, at_most_is_transitive, average, is_equal, total }
 import ./odds { Day, Odds }
-import ./recommend { Standing, gap }
+import ./recommend { Standing, day_gap, gap }
 import ./rules { PartySize, Places, Rule }
 
 pub data DatedDay { date: Date, day: Day }
-
-// The parties that some rule can admit. No rule has a higher cap than the overrun.
-fn admissible(day: Day, overrun: Places) -> [Entry] {
-  day.applications.by_size[..day.sizes_drawn(:overrun(overrun))]
-}
 
 pub fn is_busy(day: Day, overrun: Places) -> Bool {
   claim result
@@ -20,7 +15,7 @@ pub fn is_busy(day: Day, overrun: Places) -> Bool {
       if entry.size <= day.quota + overrun { entry.size * entry.count } else { 0 }
     }))
 
-  admissible(day, overrun).sum(entry => entry.size * entry.count) > day.quota
+  day.admissible(overrun).sum(entry => entry.size * entry.count) > day.quota
 }
 
 // The only days on which the rules can differ, and all that a season's figures are made from.
@@ -72,15 +67,14 @@ pub data DailyOdds { date: Date, day: Day, odds: Odds, gap: Weighted }
 pub fn daily_odds(dated: DatedDay, overrun: Places, rule: Rule) -> DailyOdds {
   claim result.date == dated.date and result.day == dated.day
   claim result.odds == odds_under(dated.day, rule)
-  claim result.gap.value == gap(result.odds.for_smallest(dated.day.sizes_drawn(:overrun(overrun))))
+  claim result.gap.value == gap(result.odds.for_smallest(dated.day.sizes_admissible(overrun)))
   claim result.gap.weight
-    == parties_in(dated.day.applications.by_size[..dated.day.sizes_drawn(:overrun(overrun))])
+    == parties_in(dated.day.applications.by_size[..dated.day.sizes_admissible(overrun)])
 
-  counted = admissible(dated.day, overrun)
   odds = odds_under(dated.day, rule)
   own_gap = Weighted {
-    value: gap(odds.for_smallest(counted.size)),
-    weight: counted.sum(entry => entry.count),
+    value: day_gap(dated.day, overrun, odds),
+    weight: dated.day.admissible(overrun).sum(entry => entry.count),
   }
 
   DailyOdds { date: dated.date, day: dated.day, odds, gap: own_gap }

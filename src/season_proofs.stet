@@ -1,9 +1,9 @@
 // Proves what can and can't change a season's figures. Nothing here runs.
-import ./draw { odds_under }
+import ./draw { compared_odds }
 import ./fraction { is_equal }
 import ./odds { Day, Odds }
 import ./oversized { a_rule_ignores_parties_above_its_cap, alike_up_to, the_same_parties_are_drawn }
-import ./recommend { Standing, day_standings, sizes_admissible, stands_alike }
+import ./recommend { Standing, day_standings, stands_alike }
 import ./rules { Places, Rule }
 import ./season {
   BusyDays, DailyOdds, DatedDay, SeasonOdds, daily_odds, gaps, is_busy, season_odds, usages,
@@ -20,8 +20,8 @@ pub proof fn a_quiet_day_changes_nothing(
   claim BusyDays.among(longer, overrun) == BusyDays.among(shorter, overrun)
 }
 
-// `compared` is the day's odds as main compares them. So by `only_values_decide`, the advice is
-// the same. `season_odds` claims that the chances are too.
+// With alike standings, `only_values_decide` shows that the advice is the same. `season_odds`
+// claims that the chances are too.
 pub proof fn one_busy_day_keeps_its_standing(
   busy: BusyDays,
   compared: [Odds],
@@ -29,17 +29,12 @@ pub proof fn one_busy_day_keeps_its_standing(
   season: SeasonOdds,
   own: [Standing],
 ) {
-  require busy.days.size == 1, compared.size == 3, at < 3
-  require compared[0] == odds_under(busy.days[0].day, :skip)
-  require compared[1] == odds_under(busy.days[0].day, :stop)
-  require compared[2] == odds_under(busy.days[0].day, :overrun(busy.overrun))
+  require busy.days.size == 1, at < 3, compared == compared_odds(busy.days[0].day, busy.overrun)
   require season == season_odds(busy, compared[at].rule),
-    own == day_standings(busy.days[0].day, compared)
+    own == day_standings(busy.days[0].day, busy.overrun, compared)
   claim stands_alike(season.standing(), own[at])
   claim season.widest_gap == own[at].gap
 
-  day = busy.days[0].day
-  prove sizes_admissible(day, compared) == day.sizes_drawn(:overrun(busy.overrun))
   daily = busy.daily(compared[at].rule)
   prove daily[0].odds == compared[at]
   prove daily[0].gap.value == own[at].gap

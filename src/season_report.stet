@@ -87,13 +87,12 @@ pub fn season_report(
     result.ends_with(line_for_no_busy_day)
   }
 
-  rules = compared_rules(overrun)
   dates = days.size.with_noun("day")
   heading = "{applicants_text(days)} applied on {dates}. The usage target is {target}%.\n"
-  warned = days.map(dated => warnings(dated.day, rules, when: "on {dated.date}, ")).join("")
+  warned = days.map(dated => warnings(dated.day, overrun, when: "on {dated.date}, ")).join("")
   busy = BusyDays.among(days, overrun) else return "{heading}\n{warned}{line_for_no_busy_day}"
 
-  by_rule = rules.map(rule => season_odds(busy, rule))
+  by_rule = compared_rules(overrun).map(rule => season_odds(busy, rule))
   busy_dates = busy.days.size.with_noun("busy day")
   places = total_text(busy.days, "place", "places", dated => dated.day.quota)
   sections: List<Text> = [

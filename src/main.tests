@@ -2,8 +2,10 @@
 import shlex
 import system { FakeEnv, FakeLog, FakeStdout }
 import server/scenarios { CommandResult, run_command }
+import ./applications { Entry }
 import ./models { Huge }
 import ./report_model { SmallDay, two_places }
+import ./rounding { Decimals }
 
 pub fn with_tool(scene: fn()) { scenarios.run(main, autostart: false, scene) }
 
@@ -632,6 +634,36 @@ test "a missing quota is reported before a bad value, unless there's a season" w
     }
 
     expect_refusal("--season s.csv -t 200", "--target: must be a percentage from 0 to 100")
+  })
+}
+
+test "a quota is noticed however it's given, and nothing else is taken for one" with scenarios {
+  with_tool(() => {
+    for lookalike in ["-oq", "-etq4", "q", "-3q", "-- -q4", "-- --quota=4", "-- --season s.csv"] {
+      expect_refusal("4-3 {lookalike}", "--quota is needed")
+    }
+
+    for quota in ["-q4", "-q 4", "--quota=4", "--quota 4", "-q 0", "--day 2027-07-04"] {
+      expect_bad_entry("4-3 {quota}", "4-3")
+    }
+
+    expect_refusal("4-3 --quotas 4", "unknown option --quotas. Did you mean --quota?")
+  })
+}
+
+// In the help, a flag has no word for a value after its names. Only --help has no description.
+fn short_flag(help_line: Str) -> Text? {
+  (names, some(_description)) = help_line.trim().cut_text("  ") else return none
+  [short, _long] = names.words().list() else return none
+  try short.strip_suffix(",")
+}
+
+// This fails if a new flag's letter is left out of `flag_letters`.
+test "a quota may follow the letter of any flag that --help lists" with scenarios {
+  with_tool(() => {
+    flags = run_command("--help").stdout.lines().filter_map(short_flag)
+    expect flags.has("-e")
+    for flag in flags { expect_bad_entry("4-3 {flag}q4", "4-3") }
   })
 }
 

@@ -1,6 +1,4 @@
-fn entries_of(text: Str) -> List<Entry> {
-  text.words().map(word => Entry.read(word) else panic("a test's entries are valid"))
-}
+import ./samples { entries_of }
 
 test "an entry is a size and a count" {
   expect Entry.read("4=12") == Entry { size: 4, count: 12 }

@@ -1,10 +1,10 @@
 import ./fraction { Fraction }
-import ./models { day_of, draw_one_at_a_time, each_order, try_every_order }
+import ./models { draw_one_at_a_time, each_order, try_every_order }
 import ./rules { PartySize, people_admitted }
+import ./samples { FewParties, SmallSize, day_of }
 
-type SmallSize = Int where 1 <= it <= 9
-type SmallQuota = Int where 1 <= it <= 24
-type FewParties = List<SmallSize> where 1 <= it.size <= 7
+type ModestQuota = Int where 1 <= it <= 24
+type SeveralParties = List<SmallSize> where 1 <= it.size <= 7
 
 fn chances(odds: Odds) -> Text { odds.chances.map(chance => chance.exact_text()).join(" ") }
 
@@ -73,7 +73,7 @@ test "stopping, with parties of the quota's size and larger, worked by hand" {
   expect odds.unused.exact_text() == "5/3"
 }
 
-test "the odds are those of trying every order" (quota: SmallQuota, sizes: FewParties) {
+test "the odds are those of trying every order" (quota: ModestQuota, sizes: SeveralParties) {
   rule = each(Rule.stop, Rule.skip, Rule.overrun(1), Rule.overrun(3))
   expect_same_as_every_order(rule, quota, sizes.map(size => Int(size)))
 }
@@ -83,13 +83,12 @@ test "long endings, and parties that never fit, match every order at each quota"
   expect_same_as_every_order(rule, each(1..=24), [1, 1, 1, 2, 2, 3, 5, 8])
 }
 
-type VeryFewParties = List<SmallSize> where 1 <= it.size <= 5
 type Allowance = Int where 0 <= it <= 15
 type Scale = Int where 1 <= it <= 1_000_000_000_000
 
 test "large parties and overruns match every order" (
-  quota: SmallQuota,
-  sizes: VeryFewParties,
+  quota: ModestQuota,
+  sizes: FewParties,
   allowance: Allowance,
   scale: Scale,
 ) {
@@ -98,8 +97,8 @@ test "large parties and overruns match every order" (
 }
 
 test "the chances admit as many people as the draw whose cap is proved" (
-  quota: SmallQuota,
-  sizes: VeryFewParties,
+  quota: ModestQuota,
+  sizes: FewParties,
   allowance: Allowance,
 ) {
   rule = each(Rule.stop, Rule.skip, Rule.overrun(allowance))

@@ -3,33 +3,13 @@ import shlex
 import system { FakeEnv, FakeLog, FakeStdout }
 import server/scenarios { CommandResult, run_command }
 import ./applications { Entry }
-import ./models { Huge }
+import ./end_to_end/helpers { expect_bad_entry, expect_line, expect_report, misused, report_lines }
 import ./report_model { SmallDay, two_places }
 import ./rounding { Decimals }
+import ./samples { Excess, FewParties, Huge, Hundredths, SmallOverrun, SmallQuota }
 
+// Only this file can see main. The other helpers for running it are in command.tests.
 pub fn with_tool(scene: fn()) { scenarios.run(main, autostart: false, scene) }
-
-fn expect_line(arguments: Str, line: Str) {
-  outcome = run_command(arguments)
-  expect outcome.exit_code == 0
-  expect outcome.stdout.lines().map(each_line => each_line.words().list().join(" ")).has(line)
-}
-
-fn expect_report(arguments: Str, expected: Str) {
-  with_tool(() => {
-    expect run_command(arguments) == CommandResult { stdout: expected }
-  })
-}
-
-fn expect_refusal(arguments: Str, message: Str) {
-  expect run_command(arguments)
-    == CommandResult { exit_code: 2, stderr: "permit-odds: {message} (see --help)\n" }
-}
-
-fn expect_bad_entry(arguments: Str, shown: Str) {
-  rule = "must be two whole numbers, such as 4=12, with a size of at least 1"
-  expect_refusal(arguments, "SIZE=COUNT {rule}, but got \"{shown}\"")
-}
 
 const small_day = """
   3 parties (7 people) applied for 4 places. The usage target is 90.00%.
@@ -62,12 +42,6 @@ test "the whole report, however the applications are ordered or split" with scen
     expect run_command("2=1 3=1 7=0 2=1 -q 4") == CommandResult { stdout: small_day }
   })
 }
-
-pub type SmallSize = Int where 1 <= it <= 9
-pub type SmallQuota = Int where 1 <= it <= 16
-pub type SmallOverrun = Int where 0 <= it <= 4
-pub type FewParties = List<SmallSize> where 1 <= it.size <= 5
-pub type Hundredths = Int where 0 <= it <= 10_000
 
 fn arguments_for(day: SmallDay, target: Int) -> Text {
   entries = day.parties.map(size => "{size}=1").join(" ")
@@ -551,11 +525,11 @@ test "whole percentages don't look certain or impossible, or contradict the targ
 test "--decimals takes a whole number from 0 to 6, and is listed by --help" with scenarios {
   with_tool(() => {
     for bad in ["7", "-1"] {
-      expect_refusal("-q 9 --decimals {bad} 2=6", "--decimals must be 0 to 6")
+      expect run_command("-q 9 --decimals {bad} 2=6") == misused("--decimals must be 0 to 6")
     }
 
     for bad in ["1.5", "2.0", "two", "''"] {
-      expect_refusal("-q 9 --decimals {bad} 2=6", "--decimals has to be an integer")
+      expect run_command("-q 9 --decimals {bad} 2=6") == misused("--decimals has to be an integer")
     }
 
     expect run_command("-q 4 --decimals 2 2=2 3=1") == CommandResult { stdout: small_day }
@@ -563,27 +537,22 @@ test "--decimals takes a whole number from 0 to 6, and is listed by --help" with
   })
 }
 
-// The report's lines without their padding, less the first line and those about a size above `cap`.
+// The report's lines, less the first line and those about a size above `cap`.
 fn lines_up_to(cap: Int, arguments: Str) -> List<Text> {
-  outcome = run_command(arguments)
-  expect outcome.exit_code == 0
-
   var lines = List<Text>()
-  for line in outcome.stdout.lines()[1..] {
-    words = line.words().list()
-    size = match words {
+  for line in report_lines(run_command(arguments))[1..] {
+    size = match line.words().list() {
       ["Party", "of", number, ..] | ["Warning:", "a", "party", "of", number, ..] => number.to_int()
       else => none
     }
 
     if size is some(people) and people > cap { continue }
-    lines.push(words.join(" "))
+    lines.push(line)
   }
 
   lines
 }
 
-pub type Excess = Int where 1 <= it <= 30
 type OversizedCount = Int where 1 <= it <= 1000
 type Oversized = List<(Excess, OversizedCount)> where 1 <= it.size <= 3
 
@@ -617,12 +586,14 @@ test "a size counts in the gap if it's within a cap that's too large for an Int"
 
 test "a mistake is explained, and exits with 2" with scenarios {
   with_tool(() => {
-    expect_refusal("2=2", "--quota is needed")
-    expect_refusal("-q 4", "there are no applications")
-    expect_refusal("-q 0 1=1", "--quota must be at least 1")
-    expect_refusal("-q 4 -o -1 1=1", "--overrun must be at least 0")
-    expect_refusal("-q 4 -t 100.01 1=1", "--target: must be a percentage from 0 to 100")
-    expect_refusal("-q 4 2=9223372036854775807", "there are too many people to count")
+    expect run_command("2=2") == misused("--quota is needed")
+    expect run_command("-q 4") == misused("there are no applications")
+    expect run_command("-q 0 1=1") == misused("--quota must be at least 1")
+    expect run_command("-q 4 -o -1 1=1") == misused("--overrun must be at least 0")
+    expect run_command("-q 4 -t 100.01 1=1")
+      == misused("--target: must be a percentage from 0 to 100")
+    expect run_command("-q 4 2=9223372036854775807")
+      == misused("there are too many people to count")
     expect_bad_entry("-q 4 0=1", "0=1")
   })
 }
@@ -630,24 +601,26 @@ test "a mistake is explained, and exits with 2" with scenarios {
 test "a missing quota is reported before a bad value, unless there's a season" with scenarios {
   with_tool(() => {
     for mistake in ["4-3", "-o x 1=1", "-t 200 1=1", "-t 200 1=5 4-3", "--decimals 1 4-3"] {
-      expect_refusal(mistake, "--quota is needed")
+      expect run_command(mistake) == misused("--quota is needed")
     }
 
-    expect_refusal("--season s.csv -t 200", "--target: must be a percentage from 0 to 100")
+    expect run_command("--season s.csv -t 200")
+      == misused("--target: must be a percentage from 0 to 100")
   })
 }
 
 test "a quota is noticed however it's given, and nothing else is taken for one" with scenarios {
   with_tool(() => {
     for lookalike in ["-oq", "-etq4", "q", "-3q", "-- -q4", "-- --quota=4", "-- --season s.csv"] {
-      expect_refusal("4-3 {lookalike}", "--quota is needed")
+      expect run_command("4-3 {lookalike}") == misused("--quota is needed")
     }
 
     for quota in ["-q4", "-q 4", "--quota=4", "--quota 4", "-q 0", "--day 2027-07-04"] {
       expect_bad_entry("4-3 {quota}", "4-3")
     }
 
-    expect_refusal("4-3 --quotas 4", "unknown option --quotas. Did you mean --quota?")
+    expect run_command("4-3 --quotas 4")
+      == misused("unknown option --quotas. Did you mean --quota?")
   })
 }
 
@@ -680,7 +653,7 @@ test "a number beyond the limit is refused for its size, wherever it's given" (h
   reason = "SIZE=COUNT has a number that's too large: the limit is 9223372036854775807"
   with_tool(() => {
     for entry in ["2={number}", "{number}=2", "{number}={number}"] {
-      expect_refusal("-q 6 1=1 {entry} x", "{reason}, but got \"{entry}\"")
+      expect run_command("-q 6 1=1 {entry} x") == misused("{reason}, but got \"{entry}\"")
     }
 
     for entry in ["{number}", "{number}=", "x={number}", "2={number}.0", "2={number}=1"] {
@@ -688,7 +661,7 @@ test "a number beyond the limit is refused for its size, wherever it's given" (h
     }
 
     for option in ["--quota", "--overrun", "--decimals"] {
-      expect_refusal("-q 6 {option} {number} 1=1", "{option} is out of range")
+      expect run_command("-q 6 {option} {number} 1=1") == misused("{option} is out of range")
     }
   })
 }
@@ -833,5 +806,7 @@ test "a usage that meets the target, but is rounded to below it, is marked" with
 test "an entry just beyond the limit is quoted, with the limit" with scenarios {
   reason = "SIZE=COUNT has a number that's too large: the limit is 9223372036854775807"
   entry = "2=9223372036854775808"
-  with_tool(() => expect_refusal("-q 6 1=1 {entry}", "{reason}, but got \"{entry}\""))
+  with_tool(
+    () => expect run_command("-q 6 1=1 {entry}") == misused("{reason}, but got \"{entry}\"")
+  )
 }

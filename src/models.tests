@@ -1,22 +1,8 @@
 // Slow and obvious versions of the draw, written from the spec. They share no logic with the
 // program.
 import big { Nat }
-import ./applications { Applications, Entry }
-import ./odds { Day, Odds }
+import ./applications { Entry }
 import ./rules { Rule }
-
-pub fn day_of(quota: Int, entries: Str) -> Day {
-  parsed = entries.words().map(word => Entry.read(word) else panic("a test's entries are valid"))
-  Day { quota, applications: Applications(parsed) catch _ { panic("a test's day is valid") } }
-}
-
-// A whole number that's beyond an Int, by a little or by many digits.
-pub data Huge { leading_zeros: u8, beyond: u32, more_digits: List<u8> }
-
-pub fn Huge.digits(self) -> Text {
-  more = @more_digits.map(digits => "{digits}").join("")
-  "{"0".repeat(@leading_zeros)}{i128(Int.max_value()) + 1 + @beyond}{more}"
-}
 
 // Totals over every order of some parties. `wins` has one for each party, and not for each size.
 pub data Totals { wins: List<Int>, orders: Int = 0, unused: Int = 0, over: Int = 0 }

@@ -1,4 +1,4 @@
-import ./models { day_of }
+import ./samples { day_of }
 
 fn july(day_of_month: Int, quota: Int, entries: Str) -> DatedDay {
   date = Date.of(2027, 7, day_of_month) else panic("a test's date is real")

@@ -1,23 +1,12 @@
 // These tests run the real main on a season's file, on a simulated machine.
 import random
 import server/scenarios { CommandResult, run_command, write_file }
-import ./main { Excess, FewParties, Hundredths, SmallOverrun, SmallQuota, with_tool }
+import ./end_to_end/helpers { expect_season, misused, refused, run_on, tables_and_advice }
+import ./main { with_tool }
 import ./report_model { SmallDay, two_places }
 import ./rounding { Decimals }
+import ./samples { Excess, FewParties, Hundredths, SmallOverrun, SmallQuota }
 import ./season_model { SmallSeason }
-
-fn run_on(contents: Str, arguments: Str) -> CommandResult {
-  write_file("season.csv", contents)
-  run_command("--season season.csv {arguments}")
-}
-
-fn expect_season(contents: Str, arguments: Str, expected: Str) {
-  with_tool(() => expect run_on(contents, arguments) == CommandResult { stdout: expected })
-}
-
-fn refused(message: Str) -> CommandResult {
-  CommandResult { exit_code: 2, stderr: "permit-odds: {message}\n" }
-}
 
 test "a season's tables cover its busy days" with scenarios {
   contents = """
@@ -261,7 +250,7 @@ test "a mistake about a season is explained, and exits with 2" with scenarios {
       == refused("line 3: the row has 2 cells, but the header has 3")
     expect run_on("date,size\n", "-q 6") == refused("there are no applications")
     expect run_on("date,size\n2027-07-03,2\n", "-q 6 2=0")
-      == refused("--season takes the place of SIZE=COUNT entries (see --help)")
+      == misused("--season takes the place of SIZE=COUNT entries")
   })
 }
 
@@ -316,9 +305,9 @@ test "--day needs a valid season, with parties on that date" with scenarios {
     expect run_on(september, "--day 2027-09-07")
       == refused("there are no applications for 2027-09-07")
     expect run_on(export_lines.join("\n"), "--day 2027-02-29")
-      == refused(`--day must be a date, such as 2026-01-02, but got "2027-02-29" (see --help)`)
+      == misused(`--day must be a date, such as 2026-01-02, but got "2027-02-29"`)
     for rest in ["", "-q 6 2=1"] {
-      expect run_command("--day 2027-07-03 {rest}") == refused("--day needs --season (see --help)")
+      expect run_command("--day 2027-07-03 {rest}") == misused("--day needs --season")
     }
   })
 }
@@ -395,15 +384,6 @@ test "a season's report is the model's with any places, and so is each day's" (
         == CommandResult { stdout: day.report(target, decimals) }
     }
   })
-}
-
-// The report's lines without their padding, less the heading and the warnings.
-fn tables_and_advice(outcome: CommandResult) -> List<Text> {
-  expect outcome.exit_code == 0
-  body = outcome.stdout.cut_text("\n\n").1 else panic("a blank line follows the heading")
-  body.lines()
-    .filter(line => not line.starts_with("Warning"))
-    .map(line => line.words().list().join(" "))
 }
 
 test "quiet days change neither the tables nor the advice, and oversized parties only their rows" (
@@ -536,13 +516,13 @@ test "invisible characters lose no count or quota, and hide no repeated column" 
   })
 }
 
-const repeated_season = "--season can only be given once (see --help)"
+const repeated_season = "--season can only be given once"
 
 test "a second --season is refused" with scenarios {
   with_tool(() => {
     write_file("july.csv", "date,size,count\n2027-07-04,2,10\n2027-07-04,5,6\n")
     write_file("august.csv", "date,size,count\n2027-08-04,1,5\n2027-08-04,2,2\n")
-    expect run_command("--season july.csv --season august.csv -q 6") == refused(repeated_season)
+    expect run_command("--season july.csv --season august.csv -q 6") == misused(repeated_season)
   })
 }
 
@@ -574,7 +554,7 @@ test "in any mix of options, no season is dropped, and any other's last value co
     write_file("other.csv", contents)
     expect run_on(contents, "-q 6 {words.join(" ")}")
       == if last.has("season") {
-        refused(repeated_season)
+        misused(repeated_season)
       } else {
         CommandResult { stdout: run_on(contents, "-q 6 {last.values().join(" ")}").stdout }
       }

@@ -1,4 +1,4 @@
-import ./models { Huge }
+import ./samples { Huge }
 
 fn days_in(contents: [u8], usual_quota: Quota? = 6) -> List<Text> {
   read_season(contents, usual_quota).days.map(dated => {

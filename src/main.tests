@@ -1,40 +1,14 @@
 // These tests run the real main on a simulated machine.
-import shlex
 import system { FakeEnv, FakeLog, FakeStdout }
 import server/scenarios { CommandResult, run_command }
-import ./applications { Entry }
-import ./end_to_end/helpers { expect_bad_entry, expect_line, expect_report, misused, report_lines }
+import ./end_to_end/examples { small_day }
+import ./end_to_end/helpers { expect_line, expect_report, report_lines }
 import ./report_model { SmallDay, two_places }
 import ./rounding { Decimals }
-import ./samples { Excess, FewParties, Huge, Hundredths, SmallOverrun, SmallQuota }
+import ./samples { Excess, FewParties, Hundredths, SmallOverrun, SmallQuota }
 
 // Only this file can see main. The other helpers for running it are in command.tests.
 pub fn with_tool(scene: fn()) { scenarios.run(main, autostart: false, scene) }
-
-const small_day = """
-  3 parties (7 people) applied for 4 places. The usage target is 90.00%.
-
-  Rule                      skip    stop  overrun 2
-  Cap on people                4       4          6
-  Party of 2 (2 applied)  66.67%  50.00%     66.67%
-  Party of 3 (1 applied)  33.33%  33.33%     66.67%
-  Gap between sizes       33.33%  16.67%      0.00%
-  Expected unused places    0.33    1.00       0.00
-  Expected people over      0.00    0.00       0.67
-  Expected usage          91.67%  75.00%    100.00%
-  Meets the target           yes      no        yes
-
-  Exact values             skip  stop  overrun 2
-  Party of 2 (2 applied)    2/3   1/2        2/3
-  Party of 3 (1 applied)    1/3   1/3        2/3
-  Gap between sizes         1/3   1/6          0
-  Expected unused places    1/3     1          0
-  Expected people over        0     0        2/3
-  Expected usage          11/12   3/4          1
-
-  Recommended: overrun 2. No rule that meets the target has a smaller gap.
-
-  """
 
 test "the whole report, however the applications are ordered or split" with scenarios {
   with_tool(() => {
@@ -522,21 +496,6 @@ test "whole percentages don't look certain or impossible, or contradict the targ
   })
 }
 
-test "--decimals takes a whole number from 0 to 6, and is listed by --help" with scenarios {
-  with_tool(() => {
-    for bad in ["7", "-1"] {
-      expect run_command("-q 9 --decimals {bad} 2=6") == misused("--decimals must be 0 to 6")
-    }
-
-    for bad in ["1.5", "2.0", "two", "''"] {
-      expect run_command("-q 9 --decimals {bad} 2=6") == misused("--decimals has to be an integer")
-    }
-
-    expect run_command("-q 4 --decimals 2 2=2 3=1") == CommandResult { stdout: small_day }
-    expect run_command("--help").stdout.contains("\n  --decimals N ")
-  })
-}
-
 // The report's lines, less the first line and those about a size above `cap`.
 fn lines_up_to(cap: Int, arguments: Str) -> List<Text> {
   var lines = List<Text>()
@@ -568,130 +527,6 @@ test "adding parties that no rule can admit changes no other figure, and not the
   day = "-q {quota} -o {overrun} -t {two_places(target)} {entries}"
   added = oversized.map(((excess, count)) => "{cap + excess}={count}").join(" ")
   with_tool(() => expect lines_up_to(cap, "{day} {added}") == lines_up_to(cap, day))
-}
-
-test "the cap is right even if it's too large for an Int" with scenarios {
-  most = Int.max_value()
-  with_tool(
-    () => expect_line("-q {most} -o {most} 1=1", "Cap on people {most} {most} 18446744073709551614")
-  )
-}
-
-test "a size counts in the gap if it's within a cap that's too large for an Int" with scenarios {
-  most = Int.max_value()
-  with_tool(
-    () => expect_line("-q 2 -o {most} 1=1 {most - 1}=1", "Gap between sizes 100.00% 100.00% 50.00%")
-  )
-}
-
-test "a mistake is explained, and exits with 2" with scenarios {
-  with_tool(() => {
-    expect run_command("2=2") == misused("--quota is needed")
-    expect run_command("-q 4") == misused("there are no applications")
-    expect run_command("-q 0 1=1") == misused("--quota must be at least 1")
-    expect run_command("-q 4 -o -1 1=1") == misused("--overrun must be at least 0")
-    expect run_command("-q 4 -t 100.01 1=1")
-      == misused("--target: must be a percentage from 0 to 100")
-    expect run_command("-q 4 2=9223372036854775807")
-      == misused("there are too many people to count")
-    expect_bad_entry("-q 4 0=1", "0=1")
-  })
-}
-
-test "a missing quota is reported before a bad value, unless there's a season" with scenarios {
-  with_tool(() => {
-    for mistake in ["4-3", "-o x 1=1", "-t 200 1=1", "-t 200 1=5 4-3", "--decimals 1 4-3"] {
-      expect run_command(mistake) == misused("--quota is needed")
-    }
-
-    expect run_command("--season s.csv -t 200")
-      == misused("--target: must be a percentage from 0 to 100")
-  })
-}
-
-test "a quota is noticed however it's given, and nothing else is taken for one" with scenarios {
-  with_tool(() => {
-    for lookalike in ["-oq", "-etq4", "q", "-3q", "-- -q4", "-- --quota=4", "-- --season s.csv"] {
-      expect run_command("4-3 {lookalike}") == misused("--quota is needed")
-    }
-
-    for quota in ["-q4", "-q 4", "--quota=4", "--quota 4", "-q 0", "--day 2027-07-04"] {
-      expect_bad_entry("4-3 {quota}", "4-3")
-    }
-
-    expect run_command("4-3 --quotas 4")
-      == misused("unknown option --quotas. Did you mean --quota?")
-  })
-}
-
-// In the help, a flag has no word for a value after its names. Only --help has no description.
-fn short_flag(help_line: Str) -> Text? {
-  (names, some(_description)) = help_line.trim().cut_text("  ") else return none
-  [short, _long] = names.words().list() else return none
-  try short.strip_suffix(",")
-}
-
-// This fails if a new flag's letter is left out of `flag_letters`.
-test "a quota may follow the letter of any flag that --help lists" with scenarios {
-  with_tool(() => {
-    flags = run_command("--help").stdout.lines().filter_map(short_flag)
-    expect flags.has("-e")
-    for flag in flags { expect_bad_entry("4-3 {flag}q4", "4-3") }
-  })
-}
-
-test "the first mistyped entry is quoted" with scenarios {
-  with_tool(() => {
-    expect_bad_entry("-q 10 1=5 2=5 4-3 6=1", "4-3")
-    expect_bad_entry("-q 10 1=5 0=7 2=x", "0=7")
-  })
-}
-
-test "a number beyond the limit is refused for its size, wherever it's given" (huge: Huge)
-    with scenarios {
-  number = huge.digits()
-  reason = "SIZE=COUNT has a number that's too large: the limit is 9223372036854775807"
-  with_tool(() => {
-    for entry in ["2={number}", "{number}=2", "{number}={number}"] {
-      expect run_command("-q 6 1=1 {entry} x") == misused("{reason}, but got \"{entry}\"")
-    }
-
-    for entry in ["{number}", "{number}=", "x={number}", "2={number}.0", "2={number}=1"] {
-      expect_bad_entry("-q 6 {entry}", entry)
-    }
-
-    for option in ["--quota", "--overrun", "--decimals"] {
-      expect run_command("-q 6 {option} {number} 1=1") == misused("{option} is out of range")
-    }
-  })
-}
-
-const typing: List<Text> = ["0", "4", "9", "=", "-", "+", ".", ",", "x", " ", "\\", "\"", "'", "–"]
-
-type Key = Int where 0 <= it < typing.size
-type Keys = List<Key> where it.size <= 30
-
-test "whatever is mistyped, and wherever, the first bad entry is quoted as it was typed" (
-  before: FewParties,
-  keys: Keys,
-  later_keys: Keys,
-) with scenarios {
-  typed = keys.map(key => typing[key]).join("")
-  if Entry.read(typed) is not none { return }
-
-  good = before.map(size => "{size}=1").join(" ")
-  bad = shlex.join([typed])
-  later = shlex.join([later_keys.map(key => typing[key]).join("")])
-  with_tool(() => {
-    expect_bad_entry("-q 10 {good} -- {bad} {later}", typed)
-
-    // Without the --, a leading dash could make it an option. It's never the first word, since
-    // run_command would take x=4 there for an environment variable.
-    if not typed.starts_with("-") {
-      expect_bad_entry("-e {bad} {good} -q 10 -- {later}", typed)
-      expect_bad_entry("-eq10 {good} --target=50 -o 1 {bad} {good}", typed)
-    }
-  })
 }
 
 test "a report that can't be written is explained, and exits with 1"
@@ -747,34 +582,6 @@ test "--exact lists every value of a day whose fractions are long" with scenario
   expect_report("-q 8 --exact 1=20 2=31 4=50", expected)
 }
 
-test "repeated options and sizes may stand anywhere among the entries" with scenarios {
-  expected = """
-    3 parties (7 people) applied for 4 places. The usage target is 91.67%.
-
-    Rule                       skip    stop  overrun 0
-    Cap on people                 4       4          4
-    Party of 2 (2 applied)   66.67%  50.00%     66.67%
-    Party of 3 (1 applied)   33.33%  33.33%     33.33%
-    Gap between sizes        33.33%  16.67%     33.33%
-    Expected unused places     0.33    1.00       0.33
-    Expected people over       0.00    0.00       0.00
-    Expected usage          <91.67%  75.00%    <91.67%
-    Meets the target             no      no         no
-
-    Exact values             skip  stop  overrun 0
-    Party of 2 (2 applied)    2/3   1/2        2/3
-    Party of 3 (1 applied)    1/3   1/3        1/3
-    Gap between sizes         1/3   1/6        1/3
-    Expected unused places    1/3     1        1/3
-    Expected people over        0     0          0
-    Expected usage          11/12   3/4      11/12
-
-    Recommended: none. No rule meets the usage target.
-
-    """
-  expect_report("-q 9 -t 50 2=1 3=1 7=0 2=1 -q 4 -o 0 -t 91.67", expected)
-}
-
 test "a usage that meets the target, but is rounded to below it, is marked" with scenarios {
   expected = """
     23 parties (111 people) applied for 12 places. The usage target is 91.25%.
@@ -801,12 +608,4 @@ test "a usage that meets the target, but is rounded to below it, is marked" with
 
     """
   expect_report("-q 12 -o 1 -t 91.25 --decimals 0 3=9 6=14", expected)
-}
-
-test "an entry just beyond the limit is quoted, with the limit" with scenarios {
-  reason = "SIZE=COUNT has a number that's too large: the limit is 9223372036854775807"
-  entry = "2=9223372036854775808"
-  with_tool(
-    () => expect run_command("-q 6 1=1 {entry}") == misused("{reason}, but got \"{entry}\"")
-  )
 }

@@ -1,7 +1,8 @@
 // These tests run the real main on a season's file, on a simulated machine.
 import random
-import server/scenarios { CommandResult, run_command, write_file }
-import ./end_to_end/helpers { expect_season, misused, refused, run_on, tables_and_advice }
+import server/scenarios { CommandResult, run_command }
+import ./end_to_end/examples { export_lines, september, two_busy_days }
+import ./end_to_end/helpers { expect_season, run_on, tables_and_advice }
 import ./main { with_tool }
 import ./report_model { SmallDay, two_places }
 import ./rounding { Decimals }
@@ -60,21 +61,6 @@ test "a season's tables cover its busy days" with scenarios {
   expect_season(contents, "-q 6 -o 1", expected)
 }
 
-const export_lines: List<Text> = [
-  "\u{feff}Trip, Size ,Quota,DATE,Count",
-  `"Lake loop, north",2,,2027-07-10,3`,
-  ",7,5,2027-07-10,",
-  ",8,,2027-07-10,1",
-  ",,,,",
-  `"The ""high"" route", 8 ,10,2027-07-09,1`,
-  ",2,10,2027-07-09,2",
-  ",1,,2027-07-09,1",
-  ",20,4,2027-07-08,1",
-  ",4,,2027-07-08,1",
-  ",3,,2027-07-11,0",
-  "",
-]
-
 test "a spreadsheet's export, with every day's warnings" with scenarios {
   expected = """
     11 parties (58 people) applied on 3 days. The usage target is 80.00%.
@@ -113,15 +99,6 @@ test "a spreadsheet's export, with every day's warnings" with scenarios {
     """
   expect_season(export_lines.join("\r\n"), "-t 80", expected)
 }
-
-const two_busy_days = """
-  date,quota,size,count
-  2027-08-06,6,3,4
-  2027-08-06,6,4,1
-  2027-08-07,12,3,9
-  2027-08-07,12,6,14
-
-  """
 
 test "the advice goes by the average daily gap, and not by the spread of the season's chances"
     with scenarios {
@@ -238,22 +215,6 @@ test "with no busy day, there are no tables" with scenarios {
   expect_season(contents, "-q 6", expected)
 }
 
-test "a mistake about a season is explained, and exits with 2" with scenarios {
-  with_tool(() => {
-    clash =
-      "date,size,quota\n2027-07-03,2,10\n\n2027-07-04,2,12\n2027-07-03,4,12\n2027-07-04,x,12\n"
-    expect run_on(clash, "")
-      == refused(`line 5: 2027-07-03 already has a quota of 10, but got "12"`)
-    expect run_on("date,size,quota\n2027-07-03,2,10\n2027-07-04,2,\n", "")
-      == refused("2027-07-04 has no quota, so give it one or add --quota")
-    expect run_on("date,size,count\n2027-08-06,3,4\n2027-08-06,4\n", "-q 6")
-      == refused("line 3: the row has 2 cells, but the header has 3")
-    expect run_on("date,size\n", "-q 6") == refused("there are no applications")
-    expect run_on("date,size\n2027-07-03,2\n", "-q 6 2=0")
-      == misused("--season takes the place of SIZE=COUNT entries")
-  })
-}
-
 test "a file that can't be read is named, and exits with 1" with scenarios {
   quota = each("", "-q 6")
   with_tool(() => {
@@ -292,24 +253,6 @@ test "--day prints that day's own report" with scenarios {
 
     """
   expect_season(export_lines.join("\r\n"), "--day 2027-07-09 -q 3 -t 80", expected)
-}
-
-test "--day needs a valid season, with parties on that date" with scenarios {
-  with_tool(() => {
-    expect run_on("date,size\n2027-02-28,2\n2027-02-29,4\n", "-q 6 --day 2027-02-28")
-      == refused(`line 3: the date must be a real one, written as YYYY-MM-DD, but got "2027-02-29"`)
-    expect run_on("date,size,quota\n2027-07-03,2,10\n2027-07-04,2,\n", "--day 2027-07-03")
-      == refused("2027-07-04 has no quota, so give it one or add --quota")
-    expect run_on(export_lines.join("\n"), "--day 2027-07-11")
-      == refused("there are no applications for 2027-07-11")
-    expect run_on(september, "--day 2027-09-07")
-      == refused("there are no applications for 2027-09-07")
-    expect run_on(export_lines.join("\n"), "--day 2027-02-29")
-      == misused(`--day must be a date, such as 2026-01-02, but got "2027-02-29"`)
-    for rest in ["", "-q 6 2=1"] {
-      expect run_command("--day 2027-07-03 {rest}") == misused("--day needs --season")
-    }
-  })
 }
 
 type FewDays = List<(SmallQuota, FewParties)> where 1 <= it.size <= 4
@@ -408,182 +351,6 @@ test "quiet days change neither the tables nor the advice, and oversized parties
       == plain.filter(line => not line.starts_with("Party of"))
   })
 }
-
-test "each day has its own limits, so a season's totals may be too large for an Int"
-    with scenarios {
-  most = Int.max_value()
-  crowds = [1, 2, 3].map(day => "2027-07-0{day},1,{most},1\n").join("")
-  giants = [1, 2, 3].map(day => "2027-08-0{day},{most},1,{most - 1}\n").join("")
-  with_tool(() => {
-    outcome = run_on("date,size,count,quota\n{crowds}{giants}", "--exact")
-    expect outcome.stdout.lines()[1]
-      == "The figures cover 6 busy days: 27,670,116,110,564,327,424 parties "
-        + "(55,340,232,221,128,654,842 people) for 27,670,116,110,564,327,421 places."
-
-    lines = tables_and_advice(outcome)
-    expect lines.has("Party of 1 (27670116110564327421 applied) <0.01% <0.01% <0.01%")
-    expect lines.has("Expected unused places 27670116110564327418.00 27670116110564327418.00 0.00")
-    expect lines.has("Expected usage, skip: 1/{most}")
-    expect lines.count(line => line.starts_with("Widest on")) == 1
-  })
-}
-
-test "a count or a quota under another name is reported as ignored" with scenarios {
-  with_tool(() => {
-    renamed = "date,size,Party Count, Trip ,\n2027-07-04,2,10,Lake loop,\n2027-07-04,5,6,,\n"
-    expect run_on(renamed, "-q 6") == CommandResult {
-      stdout: run_on("date,size\n2027-07-04,2\n2027-07-04,5\n", "-q 6").stdout,
-      stderr: "permit-odds: ignored columns: \"Party Count\", \"Trip\"\n",
-    }
-
-    daily = "date,size,count,Daily Quota\n2027-07-04,2,10,6\n2027-07-04,5,6,6\n"
-    expect run_on(daily, "-q 60 --day 2027-07-04") == CommandResult {
-      stdout: run_command("-q 60 2=10 5=6").stdout,
-      stderr: "permit-odds: ignored columns: \"Daily Quota\"\n",
-    }
-  })
-}
-
-// Headings that name no column: each as it's written, and as it's listed unless it's blank.
-const other_headings: List<(Text, Text?)> = [
-  ("", none),
-  (" \t", none),
-  (`""`, none),
-  ("counts", "counts"),
-  ("Daily Quota", "Daily Quota"),
-  (" Trip\u{a0}", "Trip"),
-  ("Région", "Région"),
-  ("#", "#"),
-  (`" size, ""net"" "`, `size, "net"`),
-  ("\"Party\ncount\"", `Party\x0acount`),
-  ("\u{1b}[2J", `\x1b[2J`),
-]
-
-type OtherHeading = Int where 0 <= it < other_headings.size
-type OtherColumns = List<(OtherHeading, u8)> where it.size <= 6
-
-test "when counts or quotas are missing, every ignored column that has a name is listed" (
-  others: OtherColumns,
-  has_count: Bool,
-  has_quota: Bool,
-) with scenarios {
-  // Each column has a heading, a cell, and the name that it's listed by.
-  var columns: List<(Text, Text, Text?)> = [("Size", "2", none), ("date", "2027-07-04", none)]
-  if has_count { columns.push((" COUNT", "4", none)) }
-  if has_quota { columns.push(("quota", "5", none)) }
-  plain = copy columns
-  for (pick, place) in others {
-    (heading, listed) = other_headings[pick]
-    columns.insert(place % (columns.size + 1), (heading, "7", listed))
-  }
-
-  [without_others, with_others] = [plain, columns].map(sheet => {
-    "{sheet.map(column => column.0).join(",")}\n{sheet.map(column => column.1).join(",")}"
-  }) else panic("there are two files")
-
-  names = columns.filter_map(column => column.2).map(name => "\"{name}\"").join(", ")
-  is_quiet = names == "" or (has_count and has_quota)
-  with_tool(() => {
-    for arguments in ["-q 6", "-q 6 --day 2027-07-04"] {
-      expect run_on(with_others, arguments) == CommandResult {
-        stdout: run_on(without_others, arguments).stdout,
-        stderr: if is_quiet { "" } else { "permit-odds: ignored columns: {names}\n" },
-      }
-    }
-
-    // With no report, there's only the reason for that.
-    expect run_on(with_others, "-q 6 --day 2027-07-05")
-      == refused("there are no applications for 2027-07-05")
-  })
-}
-
-test "a long list of ignored columns isn't cut short" with scenarios {
-  names = List.filled_by(200, at => "\"Question {at}\"").join(", ")
-  with_tool(() => {
-    expect run_on("date,size,{names}\n2027-07-04,2{",".repeat(200)}", "-q 6").stderr
-      == "permit-odds: ignored columns: {names}\n"
-  })
-}
-
-test "invisible characters lose no count or quota, and hide no repeated column" with scenarios {
-  rows = "10,2027-07-04,2,6\r\n6,2027-07-04,5,6\r\n"
-  with_tool(() => {
-    marked = run_on("\u{feff}\u{feff}count,date,size,Quota \u{200b}\r\n{rows}", "-q 60")
-    expect marked == CommandResult { stdout: run_on("count,date,size,quota\n{rows}", "").stdout }
-    expect tables_and_advice(marked).has("Party of 5 (6 applied) 6.25% 6.25% 10.42%")
-    expect run_on("date,size,count,count\u{200b}\n2027-07-04,2,10,3\n", "-q 6")
-      == refused(`the header has more than one "count" column`)
-  })
-}
-
-const repeated_season = "--season can only be given once"
-
-test "a second --season is refused" with scenarios {
-  with_tool(() => {
-    write_file("july.csv", "date,size,count\n2027-07-04,2,10\n2027-07-04,5,6\n")
-    write_file("august.csv", "date,size,count\n2027-08-04,1,5\n2027-08-04,2,2\n")
-    expect run_command("--season july.csv --season august.csv -q 6") == misused(repeated_season)
-  })
-}
-
-// Each option's name, and two ways to give it.
-const repeatable: List<(Text, Text, Text)> = [
-  ("season", "--season season.csv", "--season=other.csv"),
-  ("day", "--day 2027-07-04", "--day=2027-07-05"),
-  ("quota", "-q5", "--quota 7"),
-  ("overrun", "-o 1", "--overrun=3"),
-  ("target", "-t .9", "--target 95"),
-  ("decimals", "--decimals 0", "--decimals=4"),
-  ("exact", "-e", "--exact"),
-]
-
-type Repeatable = Int where 0 <= it < repeatable.size
-type Uses = List<(Repeatable, Bool)> where it.size <= 8
-
-test "in any mix of options, no season is dropped, and any other's last value counts" (given: Uses)
-    with scenarios {
-  var words = List<Text>(), last = Map<Text, Text>()
-  for (pick, is_first_way) in given {
-    (name, first_way, second_way) = repeatable[pick]
-    last[name] = if is_first_way { first_way } else { second_way }
-    words.push(last[name])
-  }
-
-  contents = "date,size,count\n2027-07-04,2,3\n2027-07-04,3,1\n2027-07-05,4,2\n"
-  with_tool(() => {
-    write_file("other.csv", contents)
-    expect run_on(contents, "-q 6 {words.join(" ")}")
-      == if last.has("season") {
-        misused(repeated_season)
-      } else {
-        CommandResult { stdout: run_on(contents, "-q 6 {last.values().join(" ")}").stdout }
-      }
-  })
-}
-
-test "a count beyond the limit is refused as too large" with scenarios {
-  with_tool(() => {
-    in_file = run_on("date,size,count\n2027-07-04,2,9223372036854775808\n", "-q 6")
-    for outcome in [in_file, run_command("-q 6 2=9223372036854775808")] {
-      expect outcome.exit_code == 2 and outcome.stdout == ""
-      expect outcome.stderr.contains("too large")
-    }
-  })
-}
-
-// The 4th and the 6th are alike. The 4th's quota is on a row with no parties, and the 7th has
-// nobody.
-const september = """
-  date,size,count,quota
-  2027-09-06,2,2,4
-  2027-09-06,3,1,
-  2027-09-05,1,3,2
-  2027-09-04,3,1,
-  2027-09-04,2,2,
-  2027-09-04,5,0,4
-  2027-09-07,2,0,
-
-  """
 
 test "a date with no parties isn't counted, and the earlier of two widest days is named"
     with scenarios {

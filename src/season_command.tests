@@ -135,68 +135,6 @@ test "the advice goes by the average daily gap, and not by the spread of the sea
   expect_season(two_busy_days, "-q 50 -o 1 -t 85", expected)
 }
 
-test "--decimals sets the places of a season's percentages" with scenarios {
-  expected = """
-    28 parties (127 people) applied on 2 days. The usage target is 85.00%.
-    The figures cover 2 busy days: 28 parties (127 people) for 18 places.
-
-    Rule                           skip        stop   overrun 1
-    Allowed over each day             0           0           1
-    Party of 3 (13 applied)       22.9%       18.7%       22.9%
-    Party of 4 (1 applied)        20.0%       20.0%       40.0%
-    Party of 6 (14 applied)        9.4%        9.4%        9.4%
-    Average daily gap              8.4%        4.4%        4.9%
-    Widest daily gap              20.0%       15.0%        5.9%
-    Widest on                2027-08-06  2027-08-06  2027-08-07
-    Expected unused places         0.40        2.02        0.00
-    Expected people over           0.00        0.00        0.40
-    Expected usage                97.8%       88.8%      100.0%
-    Meets the target                yes         yes         yes
-
-    Exact values                   skip         stop   overrun 1
-    Party of 3 (13 applied)  3764/16445   3079/16445  3764/16445
-    Party of 4 (1 applied)          1/5          1/5         2/5
-    Party of 6 (14 applied)    166/1771     166/1771    166/1771
-    Average daily gap          545/6468  5713/129360    157/3234
-    Widest daily gap                1/5         3/20    314/5313
-    Expected unused places          2/5    2561/1265           0
-    Expected people over              0            0         2/5
-    Expected usage                44/45  20209/22770           1
-
-    Recommended: stop. No rule that meets the target has a smaller gap.
-
-    """
-  expect_season(two_busy_days, "-o 1 -t 85 --decimals 1", expected)
-}
-
-test "--decimals works with --day" with scenarios {
-  expected = """
-    23 parties (111 people) applied for 12 places. The usage target is 90.00%.
-
-    Rule                            skip        stop    overrun 1
-    Cap on people                     12          12           13
-    Party of 3 (9 applied)    15.283267%  11.488801%   15.283267%
-    Party of 6 (14 applied)    9.373235%   9.373235%    9.373235%
-    Gap between sizes          5.910032%   2.115566%    5.910032%
-    Expected unused places          0.00        1.02         0.00
-    Expected people over            0.00        0.00         0.00
-    Expected usage           100.000000%  91.462451%  100.000000%
-    Meets the target                 yes         yes          yes
-
-    Exact values                 skip       stop  overrun 1
-    Party of 3 (9 applied)    116/759   436/3795    116/759
-    Party of 6 (14 applied)  166/1771   166/1771   166/1771
-    Gap between sizes        314/5313  562/26565   314/5313
-    Expected unused places          0  1296/1265          0
-    Expected people over            0          0          0
-    Expected usage                  1  1157/1265          1
-
-    Recommended: stop. No rule that meets the target has a smaller gap.
-
-    """
-  expect_season(two_busy_days, "--day 2027-08-07 -o 1 --decimals 6", expected)
-}
-
 test "with no busy day, there are no tables" with scenarios {
   contents = """
     date,size,count

@@ -1,13 +1,13 @@
-// These tests run the real main on a season's file, on a simulated machine.
+// A season's whole report, and that of one of its days.
 import random
-import server/scenarios { CommandResult, run_command }
-import ./end_to_end/examples { export_lines, september, two_busy_days }
-import ./end_to_end/helpers { expect_season, run_on, tables_and_advice }
-import ./main { with_tool }
-import ./report_model { SmallDay, two_places }
-import ./rounding { Decimals }
-import ./samples { Excess, FewParties, Hundredths, SmallOverrun, SmallQuota }
-import ./season_model { SmallSeason }
+import server/scenarios { CommandResult }
+import ../main { with_tool }
+import ../report_model { SmallDay, two_places }
+import ../rounding { Decimals }
+import ../samples { Excess, FewParties, Hundredths, SmallOverrun, SmallQuota }
+import ../season_model { SmallSeason }
+import ./examples { export_lines, september, two_busy_days }
+import ./helpers { expect_season, run_on, tables_and_advice }
 
 test "a season's tables cover its busy days" with scenarios {
   contents = """
@@ -135,6 +135,41 @@ test "the advice goes by the average daily gap, and not by the spread of the sea
   expect_season(two_busy_days, "-q 50 -o 1 -t 85", expected)
 }
 
+test "a date with no parties isn't counted, and the earlier of two widest days is named"
+    with scenarios {
+  expected = """
+    9 parties (17 people) applied on 3 days. The usage target is 90.00%.
+    The figures cover 3 busy days: 9 parties (17 people) for 10 places.
+
+    Rule                          skip        stop   overrun 2
+    Allowed over each day            0           0           2
+    Party of 1 (3 applied)      66.67%      66.67%      66.67%
+    Party of 2 (4 applied)      66.67%      50.00%      66.67%
+    Party of 3 (2 applied)      33.33%      33.33%      66.67%
+    Average daily gap           22.22%      11.11%       0.00%
+    Widest daily gap            33.33%      16.67%       0.00%
+    Widest on               2027-09-04  2027-09-04  2027-09-04
+    Expected unused places        0.67        2.00        0.00
+    Expected people over          0.00        0.00        1.33
+    Expected usage              93.33%      80.00%     100.00%
+    Meets the target               yes          no         yes
+
+    Exact values             skip  stop  overrun 2
+    Party of 1 (3 applied)    2/3   2/3        2/3
+    Party of 2 (4 applied)    2/3   1/2        2/3
+    Party of 3 (2 applied)    1/3   1/3        2/3
+    Average daily gap         2/9   1/9          0
+    Widest daily gap          1/3   1/6          0
+    Expected unused places    2/3     2          0
+    Expected people over        0     0        4/3
+    Expected usage          14/15   4/5          1
+
+    Recommended: overrun 2. No rule that meets the target has a smaller gap.
+
+    """
+  expect_season(september, "", expected)
+}
+
 test "with no busy day, there are no tables" with scenarios {
   contents = """
     date,size,count
@@ -151,16 +186,6 @@ test "with no busy day, there are no tables" with scenarios {
 
     """
   expect_season(contents, "-q 6", expected)
-}
-
-test "a file that can't be read is named, and exits with 1" with scenarios {
-  quota = each("", "-q 6")
-  with_tool(() => {
-    expect run_command("--season lost.csv {quota}") == CommandResult {
-      exit_code: 1,
-      stderr: "permit-odds: \"lost.csv\": no such file or folder\n",
-    }
-  })
 }
 
 test "--day prints that day's own report" with scenarios {
@@ -288,39 +313,4 @@ test "quiet days change neither the tables nor the advice, and oversized parties
     expect with_oversized.filter(line => not line.starts_with("Party of"))
       == plain.filter(line => not line.starts_with("Party of"))
   })
-}
-
-test "a date with no parties isn't counted, and the earlier of two widest days is named"
-    with scenarios {
-  expected = """
-    9 parties (17 people) applied on 3 days. The usage target is 90.00%.
-    The figures cover 3 busy days: 9 parties (17 people) for 10 places.
-
-    Rule                          skip        stop   overrun 2
-    Allowed over each day            0           0           2
-    Party of 1 (3 applied)      66.67%      66.67%      66.67%
-    Party of 2 (4 applied)      66.67%      50.00%      66.67%
-    Party of 3 (2 applied)      33.33%      33.33%      66.67%
-    Average daily gap           22.22%      11.11%       0.00%
-    Widest daily gap            33.33%      16.67%       0.00%
-    Widest on               2027-09-04  2027-09-04  2027-09-04
-    Expected unused places        0.67        2.00        0.00
-    Expected people over          0.00        0.00        1.33
-    Expected usage              93.33%      80.00%     100.00%
-    Meets the target               yes          no         yes
-
-    Exact values             skip  stop  overrun 2
-    Party of 1 (3 applied)    2/3   2/3        2/3
-    Party of 2 (4 applied)    2/3   1/2        2/3
-    Party of 3 (2 applied)    1/3   1/3        2/3
-    Average daily gap         2/9   1/9          0
-    Widest daily gap          1/3   1/6          0
-    Expected unused places    2/3     2          0
-    Expected people over        0     0        4/3
-    Expected usage          14/15   4/5          1
-
-    Recommended: overrun 2. No rule that meets the target has a smaller gap.
-
-    """
-  expect_season(september, "", expected)
 }

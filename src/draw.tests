@@ -1,4 +1,4 @@
-import ./fraction { Fraction }
+import ./fraction { Fraction, divide_exactly, natural }
 import ./models { draw_one_at_a_time, each_order, try_every_order }
 import ./rules { PartySize, people_admitted }
 import ./samples { FewParties, SmallSize, day_of }
@@ -196,4 +196,14 @@ test "a party that's set aside doesn't hold up a day with room for everyone else
   )
   expect chances(odds) == "1 1 0"
   expect odds.unused.exact_text() == "1000000"
+}
+
+test "each kind of day gets the method that suits it" {
+  ordinary = "1=30 2=60 3=25 4=35 5=10 6=12 7=3 8=5"
+  rule = each(Rule.skip, Rule.overrun(2))
+  expect quickest_plan(day_of(130, ordinary), rule) is :shapes(_)
+  expect quickest_plan(day_of(40, "{ordinary} 40=1"), rule) is :mixes(_)
+  expect quickest_plan(day_of(40, "{ordinary} 40=1"), :stop) is :shapes(_)
+  expect quickest_plan(day_of(585, "{ordinary} 40=1"), rule) is :tails
+  expect quickest_plan(day_of(585, "{ordinary} 40=1"), :stop) is :tails
 }

@@ -5,22 +5,24 @@ import big { Nat }
 import sorted { SortedMap }
 import ./applications { Entry }
 import ./fraction { divide_exactly, natural }
-import ./odds { Tally }
+import ./odds { Day, Tally }
 import ./rules { Rule }
 
 // For each number of places left, and of parties waiting in each size that fits, the chance of
 // getting there.
 pub type Reached = SortedMap<Int, Map<List<Int>, Nat>>
 
-pub fn follow_mixes(edit tally: Tally) {
+// `scale` has to be a denominator for every chance.
+pub fn follow_mixes(day: Day, rule: Rule, scale: Nat) -> Tally {
   // A party that doesn't fit is forgotten, so it can't be one that would stop the draw.
-  proved require tally.rule is not :stop
-  claim tally.rule == old tally.rule and tally.day == old tally.day
+  proved require rule is not :stop
+  claim result.rule == rule and result.day == day
 
-  var reached = Reached.new()
-  counts = tally.day.applications.by_size.map(entry => entry.count)
-  reach(edit reached, tally, tally.day.quota, counts, tally.scale)
+  var tally = Tally(day, rule, scale), reached = Reached.new()
+  counts = day.applications.by_size.map(entry => entry.count)
+  reach(edit reached, tally, day.quota, counts, scale)
   follow_from(edit tally, reached)
+  tally
 }
 
 // Adds to the chance of having these places left and these parties waiting.

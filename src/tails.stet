@@ -11,23 +11,13 @@ import ./mixes { Reached, estimate_mixes, follow_from, reach }
 import ./odds { Day, Tally }
 import ./rules { Rule }
 
-fn excess(day: Day) -> Int { day.applications.people - day.quota }
+pub fn excess(day: Day) -> Int { day.applications.people - day.quota }
 
-// Whether there are fewer tails than shapes of opening, which the other methods begin by counting.
-// This only measures work, and no chance depends on it.
-pub fn has_few_tails(day: Day) -> Bool {
-  if excess(day) > day.quota { return false }
-
-  // There's a shape for each number of parties, and more as they're swapped for the next size up,
-  // one at a time. A group or else its complement fits in the quota, so half of them are openings.
-  parties = day.applications.parties()
-  var shapes = F64(parties), smaller = 0
-  for entry in day.applications.by_size {
-    smaller += entry.count
-    shapes += F64(smaller) * F64(parties - smaller)
-  }
-
-  estimate_mixes(day.applications.by_size, :skip, excess(day) - 1) < shapes / 2.0
+// Roughly how many tails there are. A tail is any mix of parties with fewer people than the excess,
+// whatever the day's rule. Those are just the mixes that fit in one place less than the excess with
+// nobody over, which are the ones that the skip rule could admit there.
+pub fn estimate_tails(day: Day) -> F64 {
+  estimate_mixes(day.applications.by_size, :skip, excess(day) - 1)
 }
 
 // For some numbers of parties of each size, the chance that the order ends with just those.

@@ -8,7 +8,8 @@ import random
 import subprocess
 import sys
 from collections import Counter
-from fractions import Fraction
+
+from reports import exact_values
 
 QUOTA = int(sys.argv[1]) if len(sys.argv) > 1 else 60
 CAPS = {"skip": QUOTA, "stop": QUOTA, "overrun 2": QUOTA + 2}
@@ -16,12 +17,11 @@ APPLIED = dict(enumerate([120, 300, 130, 170, 70, 80, 25, 40, 10, 20, 5, 10, 3, 
 DRAWS = 20_000
 
 
-def exact_values():
+def printed_values():
     command = [os.environ["PROGRAM"], "--exact", "--quota", str(QUOTA)]
     command += [f"{size}={count}" for size, count in APPLIED.items()]
     output = subprocess.run(command, check=True, capture_output=True, text=True).stdout
-    lines = output.split("Exact values\n")[1].split("\n\n")[0].splitlines()
-    return {label: Fraction(value) for label, value in (line.split(": ") for line in lines)}
+    return exact_values(output)
 
 
 def hold_draw(rule, order):
@@ -48,18 +48,18 @@ def random_totals():
     return totals
 
 
-values = exact_values()
+values = printed_values()
 for rule, totals in random_totals().items():
     people = 0
     for size, count in APPLIED.items():
-        parties = count * values[f"Party of {size} ({count} applied), {rule}"]
+        parties = count * values[rule][f"Party of {size} ({count} applied)"]
         people += size * parties
 
         # A size's admissions vary less than a Poisson count does, so this is over 4 deviations.
         expected = float(parties) * DRAWS
         assert abs(totals[size] - expected) < 4 * expected**0.5, (rule, size, totals[size], expected)
 
-    unused = values[f"Expected unused places, {rule}"]
-    over = values[f"Expected people over, {rule}"]
+    unused = values[rule]["Expected unused places"]
+    over = values[rule]["Expected people over"]
     assert people + unused - over == QUOTA, rule
     assert over <= CAPS[rule] - QUOTA, rule

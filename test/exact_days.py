@@ -9,6 +9,8 @@ import subprocess
 from collections import defaultdict
 from fractions import Fraction
 
+from reports import exact_values
+
 # Each day has a quota, an overrun, and how many parties of each size applied.
 DAYS = [
     (30, 2, {1: 300, 2: 800, 3: 300, 4: 400, 5: 3, 6: 200}),
@@ -23,15 +25,7 @@ def printed_values(quota, overrun, applied):
     command = [os.environ["PROGRAM"], "--exact", f"--quota={quota}", f"--overrun={overrun}"]
     command += [f"{size}={count}" for size, count in applied.items()]
     output = subprocess.run(command, check=True, capture_output=True, text=True).stdout
-    heading, *lines = output.split("\n\n")[2].splitlines()
-    if heading == "Exact values":
-        return {label: Fraction(value) for label, value in (line.split(": ") for line in lines)}
-
-    values = {}
-    for label, *cells in (line.rsplit(None, 3) for line in lines):
-        for rule, cell in zip(["skip", "stop", f"overrun {overrun}"], cells):
-            values[f"{label}, {rule}"] = Fraction(cell)
-    return values
+    return exact_values(output)
 
 
 def final_admissions(quota, cap, stops, applied):
@@ -90,6 +84,6 @@ def model_values(quota, overrun, cap, stops, applied):
 for quota, overrun, applied in DAYS:
     printed = printed_values(quota, overrun, applied)
     for rule, cap in {"skip": quota, "stop": quota, f"overrun {overrun}": quota + overrun}.items():
-        for label, value in model_values(quota, overrun, cap, rule == "stop", applied).items():
-            assert printed.pop(f"{label}, {rule}") == value, (quota, rule, label)
+        expected = model_values(quota, overrun, cap, rule == "stop", applied)
+        assert printed.pop(rule) == expected, (quota, rule)
     assert not printed, (quota, list(printed))

@@ -7,13 +7,13 @@ The time limits leave room for a noisy machine.
 import os
 import random
 import subprocess
-import sys
 import time
 from collections import Counter, defaultdict
 from datetime import date, timedelta
 from fractions import Fraction
 
-sys.set_int_max_str_digits(0)
+from reports import exact_values
+
 RULES = ["skip", "stop", "overrun 2"]
 
 
@@ -24,17 +24,11 @@ def timed(*arguments):
     return output, time.monotonic() - start
 
 
-def exact_values(output, rule):
-    lines = output.split("Exact values\n")[1].split("\n\n")[0].splitlines()
-    pairs = (line.split(f", {rule}: ") for line in lines if f", {rule}: " in line)
-    return {label: Fraction(value) for label, value in pairs}
-
-
-def season_values(days, outputs, rule):
+def season_values(days, printed, rule):
     admitted, applicants = defaultdict(Fraction), Counter()
     gaps, widest, unused, over = 0, 0, 0, 0
     for when, (_, applied) in days.items():
-        values = exact_values(outputs[when], rule)
+        values = printed[when][rule]
         applicants.update(applied)
         for size, count in applied.items():
             admitted[size] += count * values[f"Party of {size} ({count} applied)"]
@@ -78,8 +72,10 @@ def check_season(length, quotas, sizes, counts):
 
     output, taken = timed("--season=season.csv")
     assert taken < 3 * sum(seconds.values()) + 2, (taken, sum(seconds.values()))
+    printed = {when: exact_values(report) for when, report in outputs.items()}
+    season = exact_values(output)
     for rule in RULES:
-        assert exact_values(output, rule) == season_values(days, outputs, rule), rule
+        assert season[rule] == season_values(days, printed, rule), rule
 
     output, taken = timed("--season=season.csv", "--day=2027-02-01")
     assert output == outputs["2027-02-01"]

@@ -6,7 +6,8 @@
 import cli
 import system
 import time { Date }
-import ./applications { Entry, has_too_large_number, too_large }
+import ./applications { Entry }
+import ./number_limit { has_too_large_number, too_large }
 import ./odds { Quota }
 import ./recommend { Target }
 import ./rounding { Decimals }

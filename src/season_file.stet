@@ -2,8 +2,9 @@
 import csv
 import time { Date }
 import unicode
-import ./applications { Applications, Entry, is_too_large, parties_of_size, too_large }
+import ./applications { Applications, Entry, parties_of_size }
 import ./headings { Column, with_plain_header }
+import ./number_limit { is_too_large, too_large }
 import ./odds { Day, Quota }
 import ./season { DatedDay }
 

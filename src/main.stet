@@ -50,7 +50,7 @@ fn run_season(path: Path, options: Options) -> u8 {
   }
 
   // This comes first, since a closed pipe can end the program partway through the report.
-  name_ignored_columns(season.doubtful_columns)
+  name_ignored_columns(season.ignored_columns)
   print(text)
 }
 

@@ -5,7 +5,7 @@ import system
 import ./applications { Applications, parties_of_size }
 import ./odds { Day }
 import ./options { Options, program_name, read_options, refusal }
-import ./report { day_report }
+import ./report { ReportSettings, day_report }
 import ./season_file { read_season }
 import ./season_report { season_report }
 
@@ -26,7 +26,7 @@ fn run_entries(options: Options) -> u8 {
 
   quota = options.quota else panic("the options have a season or a quota")
   day = Day { quota, applications }
-  print(day_report(day, options.overrun, options.target, options.decimals, options.exact))
+  print(day_report(day, options.overrun, options.report_settings()))
 }
 
 fn name_ignored_columns(names: [Text]) {
@@ -44,14 +44,21 @@ fn run_season(path: Path, options: Options) -> u8 {
   text = if options.day is some(date) {
     chosen = season.days.first_where(dated => dated.date == date)
       else return io.report(2, with_name("there are no applications for {date}"))
-    day_report(chosen.day, options.overrun, options.target, options.decimals, options.exact)
+    day_report(chosen.day, options.overrun, options.report_settings())
   } else {
-    season_report(season.days, options.overrun, options.target, options.decimals, options.exact)
+    season_report(season.days, options.overrun, options.report_settings())
   }
 
   // This comes first, since a closed pipe can end the program partway through the report.
   name_ignored_columns(season.ignored_columns)
   print(text)
+}
+
+spec fn is_as_asked(options: Options, overrun: Int, settings: ReportSettings) -> Bool {
+  overrun == options.overrun
+    and settings.target == options.target
+    and settings.decimals == options.decimals
+    and settings.shows_long_fractions == options.shows_long_fractions
 }
 
 fn main() -> u8 {
@@ -65,7 +72,7 @@ fn main() -> u8 {
   claim run_season called
     or Applications.new never returned _
     or io.with_stdout failed _
-    or (result == 0 and any day_report(_, _, _, _, _) returned text { io.printed() == text.bytes })
+    or (result == 0 and any day_report(_, _, _) returned text { io.printed() == text.bytes })
 
   // So it does with --day, for any date that has a party in a valid season.
   claim not (any cli.read<Options>(_, _, _, _, _) returned options {
@@ -74,10 +81,10 @@ fn main() -> u8 {
     }
   })
     or io.with_stdout failed _
-    or (result == 0 and any day_report(_, _, _, _, _) returned text { io.printed() == text.bytes })
+    or (result == 0 and any day_report(_, _, _) returned text { io.printed() == text.bytes })
 
   // The report is for the day, the overrun and the settings that the ranger gave.
-  claim before day_report(day, overrun, target, decimals, exact) {
+  claim before day_report(day, overrun, settings) {
     any cli.read<Options>(_, _, _, _, _) returned options {
       (if options.season is none {
         day.quota == options.quota and every size: Int {
@@ -87,11 +94,7 @@ fn main() -> u8 {
         any read_season(_, _) returned season {
           any dated in season.days { dated.date == options.day and dated.day == day }
         }
-      })
-        and overrun == options.overrun
-        and target == options.target
-        and decimals == options.decimals
-        and exact == options.exact
+      }) and is_as_asked(options, overrun, settings)
     }
   }
 
@@ -101,20 +104,16 @@ fn main() -> u8 {
       and any cli.read<Options>(_, _, _, _, _) returned options { usual_quota == options.quota }
   }
 
-  claim before season_report(days, overrun, target, decimals, exact) {
+  claim before season_report(days, overrun, settings) {
     (any read_season(_, _) returned season { days == season.days })
       and any cli.read<Options>(_, _, _, _, _) returned options {
-        overrun == options.overrun
-          and target == options.target
-          and decimals == options.decimals
-          and exact == options.exact
+        is_as_asked(options, overrun, settings)
       }
   }
 
   claim season_report never called
     or io.with_stdout failed _
-    or (result == 0
-      and any season_report(_, _, _, _, _) returned text { io.printed() == text.bytes })
+    or (result == 0 and any season_report(_, _, _) returned text { io.printed() == text.bytes })
 
   options = read_options() catch mistake { return cli.report(mistake) }
   if options.season is some(file) { run_season(file.path(), options) } else { run_entries(options) }

@@ -10,6 +10,7 @@ import ./applications { Entry }
 import ./number_limit { has_too_large_number, too_large }
 import ./odds { Quota }
 import ./recommend { Target }
+import ./report { ReportSettings }
 import ./rounding { Decimals }
 import ./rules { Places }
 
@@ -19,14 +20,14 @@ pub const program_name: Literal = "permit-odds"
 // A party that doesn't fit can be skipped, can stop the draw, or can overrun the quota a little.
 // Of the rules that meet the usage target, it recommends the one that treats sizes most alike.
 pub data Options {
-  entries: List<Entry>,    // applications by party size: 4=12 is twelve parties of four
-  season: cli.File?,       // a season's applications, as a CSV of date, size, count and quota
-  day: Date?,              // report on just this date of the season
-  quota: Quota?,           // how many people may start the trail, unless the season's file says
-  overrun: Places = 2,     // how many people the overrun rule may admit beyond the quota
-  target: Target = 90,     // the percentage of the quota that a rule has to fill on average
-  decimals: Decimals = 2,  // how many decimal places the table's percentages have
-  exact: Bool,             // print the exact fractions even if they're too long for a table
+  entries: List<Entry>,        // applications by party size: 4=12 is twelve parties of four
+  season: cli.File?,           // a season's applications, as a CSV of date, size, count and quota
+  day: Date?,                  // report on just this date of the season
+  quota: Quota?,               // how many people may start the trail, unless the season's file says
+  overrun: Places = 2,         // how many people the overrun rule may admit beyond the quota
+  target: Target = 90,         // the percentage of the quota that a rule has to fill on average
+  decimals: Decimals = 2,      // how many decimal places the table's percentages have
+  shows_long_fractions: Bool,  // print the exact fractions even if they're too long for a table
 }
   where season is none or entries.is_empty(), "--season takes the place of SIZE=COUNT entries",
     season is not none or day is none, "--day needs --season",
@@ -40,7 +41,15 @@ pub Options is cli.Cli {
   overrun as "-o --overrun PEOPLE"
   target as "-t --target PERCENT"
   decimals as "--decimals N"
-  exact as "-e --exact"
+  shows_long_fractions as "-e --exact"
+}
+
+pub fn Options.report_settings(self) -> ReportSettings {
+  ReportSettings {
+    target: @target,
+    decimals: @decimals,
+    shows_long_fractions: @shows_long_fractions,
+  }
 }
 
 // The letters of the options that take no value, which another letter can follow, as in -eq10.

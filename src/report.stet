@@ -7,6 +7,9 @@ import ./recommend { Standing, Target, day_standings, meets, recommend }
 import ./rounding { Decimals, amount_text, percent_text }
 import ./rules { PartySize, Places, Rule, compared_rules }
 
+// The ranger's choices that shape a report, but change no draw.
+pub data ReportSettings { target: Target, decimals: Decimals, shows_long_fractions: Bool }
+
 fn rule_name(rule: Rule) -> Text {
   match rule {
     :skip => "skip"
@@ -56,20 +59,20 @@ fn measures_of(day: Day, compared: [Odds], standings: [Standing]) -> List<Measur
   measures + place_measures(compared)
 }
 
-fn rounded_text(value: Fraction, unit: Unit, target: Target, decimals: Decimals) -> Text {
+fn rounded_text(value: Fraction, unit: Unit, settings: ReportSettings) -> Text {
   match unit {
-    :chance => percent_text(value, decimals)
+    :chance => percent_text(value, settings.decimals)
     :people => amount_text(value)
-    :usage => percent_text(value, decimals, goal: target)
+    :usage => percent_text(value, settings.decimals, goal: settings.target)
   }
 }
 
 pub data Row { label: Text, cells: List<Text> }
 
-pub fn rounded_rows(measures: [Measure], target: Target, decimals: Decimals) -> List<Row> {
+pub fn rounded_rows(measures: [Measure], settings: ReportSettings) -> List<Row> {
   measures.map(measure => Row {
     label: measure.label,
-    cells: measure.values.map(value => rounded_text(value, measure.unit, target, decimals)),
+    cells: measure.values.map(value => rounded_text(value, measure.unit, settings)),
   })
 }
 
@@ -83,8 +86,9 @@ fn table_text(title: Str, compared: [Odds], rows: [Row]) -> Text {
 }
 
 // These rows, and then whether each rule meets the target.
-pub fn rounded_table(compared: [Odds], rows: [Row], target: Target) -> Text {
-  answers = compared.map(odds => copy (if meets(odds.usage, target) { "yes" } else { "no" }))
+pub fn rounded_table(compared: [Odds], rows: [Row], settings: ReportSettings) -> Text {
+  answers =
+    compared.map(odds => copy (if meets(odds.usage, settings.target) { "yes" } else { "no" }))
   table_text("Rule", compared, rows + [Row { label: "Meets the target", cells: answers }])
 }
 
@@ -98,9 +102,11 @@ fn has_long_fraction(measure: Measure) -> Bool {
 }
 
 // On a busy day a fraction has hundreds of digits, and would bury the rest of the report.
-pub fn exact_values(compared: [Odds], measures: [Measure], shows_long_fractions: Bool) -> Text {
+pub fn exact_values(compared: [Odds], measures: [Measure], settings: ReportSettings) -> Text {
   // Reducing all of a season's fractions can take longer than its draws, so stop at a long one.
-  if not shows_long_fractions and measures.any(has_long_fraction) { return line_for_long_fractions }
+  if not settings.shows_long_fractions and measures.any(has_long_fraction) {
+    return line_for_long_fractions
+  }
 
   rows = measures.map(measure => Row {
     label: measure.label,
@@ -109,7 +115,7 @@ pub fn exact_values(compared: [Odds], measures: [Measure], shows_long_fractions:
 
   as_table = table_text("Exact values", compared, rows)
   if as_table.lines().all(line => line.size <= terminal_width) { return as_table }
-  if not shows_long_fractions { return line_for_long_fractions }
+  if not settings.shows_long_fractions { return line_for_long_fractions }
 
   var text = "Exact values\n"
   for row in rows {
@@ -158,40 +164,27 @@ pub fn recommendation(standings: [Standing], target: Target) -> Text {
   line_recommending(standings[chosen].rule)
 }
 
-fn tables(
-  day: Day,
-  compared: [Odds],
-  standings: [Standing],
-  target: Target,
-  decimals: Decimals,
-  shows_long_fractions: Bool,
-) -> Text {
+fn tables(day: Day, compared: [Odds], standings: [Standing], settings: ReportSettings) -> Text {
   measures = measures_of(day, compared, standings)
   caps = compared.map(odds => "{i128(day.quota) + odds.rule.allowance()}")
-  rows = [Row { label: "Cap on people", cells: caps }] + rounded_rows(measures, target, decimals)
-  exact = exact_values(compared, measures, shows_long_fractions)
-  "{rounded_table(compared, rows, target)}\n{exact}"
+  rows = [Row { label: "Cap on people", cells: caps }] + rounded_rows(measures, settings)
+  exact = exact_values(compared, measures, settings)
+  "{rounded_table(compared, rows, settings)}\n{exact}"
 }
 
-pub fn day_report(
-  day: Day,
-  overrun: Places,
-  target: Target,
-  decimals: Decimals,
-  shows_long_fractions: Bool,
-) -> Text {
-  // The tables are of all three rules, on this day.
-  claim before tables(shown_day, shown_odds, _, _, _, _) {
-    shown_day == day and shown_odds == compared_odds(day, overrun)
+pub fn day_report(day: Day, overrun: Places, settings: ReportSettings) -> Text {
+  // The tables are of all three rules on this day, with the ranger's settings.
+  claim before tables(shown_day, shown_odds, _, shown_settings) {
+    shown_day == day and shown_odds == compared_odds(day, overrun) and shown_settings == settings
   }
 
   // Wherever the report judges a rule, it goes by the ranger's target and an unrounded usage.
   claim before meets(usage, judged_by) {
-    judged_by == target and any odds in compared_odds(day, overrun) { odds.usage == usage }
+    judged_by == settings.target and any odds in compared_odds(day, overrun) { odds.usage == usage }
   }
 
   // The last line names the rule that was chosen.
-  claim if recommend(day_standings(day, overrun, compared_odds(day, overrun)), target)
+  claim if recommend(day_standings(day, overrun, compared_odds(day, overrun)), settings.target)
       is some(chosen) {
     result.ends_with(line_recommending(compared_odds(day, overrun)[chosen].rule))
   } else {
@@ -204,9 +197,9 @@ pub fn day_report(
   people = day.applications.people.with_noun("person", "people")
   places = day.quota.with_noun("place", "places")
   sections: List<Text> = [
-    "{parties} ({people}) applied for {places}. The usage target is {target}%.\n",
-    tables(day, compared, standings, target, decimals, shows_long_fractions),
-    warnings(day, overrun) + recommendation(standings, target),
+    "{parties} ({people}) applied for {places}. The usage target is {settings.target}%.\n",
+    tables(day, compared, standings, settings),
+    warnings(day, overrun) + recommendation(standings, settings.target),
   ]
   sections.join("\n")
 }

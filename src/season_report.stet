@@ -1,10 +1,9 @@
 // Lays out the comparison of the rules over a season.
-import ./recommend { Target, meets, recommend }
+import ./recommend { meets, recommend }
 import ./report {
-  Measure, Row, exact_values, line_recommending, line_recommending_none, place_measures,
-  recommendation, rounded_rows, rounded_table, size_measure, warnings,
+  Measure, ReportSettings, Row, exact_values, line_recommending, line_recommending_none,
+  place_measures, recommendation, rounded_rows, rounded_table, size_measure, warnings,
 }
-import ./rounding { Decimals }
 import ./rules { Places, Rule, compared_rules }
 import ./season { BusyDays, DatedDay, SeasonOdds, season_odds }
 
@@ -21,13 +20,7 @@ fn applicants_text(days: [DatedDay]) -> Text {
   "{parties} ({people})"
 }
 
-fn tables(
-  busy: BusyDays,
-  by_rule: [SeasonOdds],
-  target: Target,
-  decimals: Decimals,
-  shows_long_fractions: Bool,
-) -> Text {
+fn tables(busy: BusyDays, by_rule: [SeasonOdds], settings: ReportSettings) -> Text {
   compared = by_rule.map(season => season.odds)
   var fairness = List<Measure>()
   for index, size in busy.sizes() {
@@ -42,25 +35,19 @@ fn tables(
 
   allowances = compared.map(odds => "{odds.rule.allowance()}")
   rows = [Row { label: "Allowed over each day", cells: allowances }]
-    + rounded_rows(fairness, target, decimals)
+    + rounded_rows(fairness, settings)
     + [Row { label: "Widest on", cells: by_rule.map(season => "{season.widest_on}") }]
-    + rounded_rows(places, target, decimals)
-  exact = exact_values(compared, fairness + places, shows_long_fractions)
-  "{rounded_table(compared, rows, target)}\n{exact}"
+    + rounded_rows(places, settings)
+  exact = exact_values(compared, fairness + places, settings)
+  "{rounded_table(compared, rows, settings)}\n{exact}"
 }
 
 const line_for_no_busy_day = "Recommended: none. No day is busy.\n"
 
-pub fn season_report(
-  days: [DatedDay],
-  overrun: Places,
-  target: Target,
-  decimals: Decimals,
-  shows_long_fractions: Bool,
-) -> Text {
+pub fn season_report(days: [DatedDay], overrun: Places, settings: ReportSettings) -> Text {
   // Every figure comes from the busy days alone, and is judged by the ranger's target.
   claim before season_odds(busy, _) { BusyDays.among(days, overrun) == busy }
-  claim before meets(_, judged_by) { judged_by == target }
+  claim before meets(_, judged_by) { judged_by == settings.target }
 
   // It's never a rounded usage that's judged.
   claim before meets(usage, _) {
@@ -70,7 +57,7 @@ pub fn season_report(
   // The last line names the rule that was chosen by its usage and its average daily gap.
   claim if BusyDays.among(days, overrun) is some(busy) {
     any recommend(standings, judged_by) returned choice {
-      judged_by == target
+      judged_by == settings.target
         and standings.size == 3
         and (every at, rule in [Rule.skip, Rule.stop, Rule.overrun(overrun)] {
           standings[at].rule == rule
@@ -88,7 +75,7 @@ pub fn season_report(
   }
 
   dates = days.size.with_noun("day")
-  heading = "{applicants_text(days)} applied on {dates}. The usage target is {target}%.\n"
+  heading = "{applicants_text(days)} applied on {dates}. The usage target is {settings.target}%.\n"
   warned = days.map(dated => warnings(dated.day, overrun, when: "on {dated.date}, ")).join("")
   busy = BusyDays.among(days, overrun) else return "{heading}\n{warned}{line_for_no_busy_day}"
 
@@ -97,8 +84,8 @@ pub fn season_report(
   places = total_text(busy.days, "place", "places", dated => dated.day.quota)
   sections: List<Text> = [
     "{heading}The figures cover {busy_dates}: {applicants_text(busy.days)} for {places}.\n",
-    tables(busy, by_rule, target, decimals, shows_long_fractions),
-    warned + recommendation(by_rule.map(season => season.standing()), target),
+    tables(busy, by_rule, settings),
+    warned + recommendation(by_rule.map(season => season.standing()), settings.target),
   ]
   sections.join("\n")
 }

@@ -3,9 +3,10 @@ import cli
 import io
 import system
 import ./applications { Applications, parties_of_size }
+import ./day_report { day_report }
 import ./odds { Day }
 import ./options { Options, program_name, read_options, refusal }
-import ./report { ReportSettings, day_report }
+import ./report { ReportSettings }
 import ./season_file { read_season }
 import ./season_report { season_report }
 

@@ -1,9 +1,8 @@
-// Lays out the comparison of the rules for a ranger to read.
+// The tables, warnings and advice that a day's report and a season's are both made from.
 import unicode
-import ./draw { compared_odds }
 import ./fraction { Fraction }
 import ./odds { Day, Odds }
-import ./recommend { Standing, Target, day_standings, meets, recommend }
+import ./recommend { Standing, Target, meets, recommend }
 import ./rounding { Decimals, amount_text, percent_text }
 import ./rules { PartySize, Places, Rule, compared_rules }
 
@@ -48,17 +47,6 @@ pub fn place_measures(compared: [Odds]) -> List<Measure> {
   ]
 }
 
-fn measures_of(day: Day, compared: [Odds], standings: [Standing]) -> List<Measure> {
-  var measures = List<Measure>()
-  for index, entry in day.applications.by_size {
-    measures.push(size_measure(compared, index, entry.size, entry.count))
-  }
-
-  gaps = standings.map(standing => standing.gap)
-  measures.push(Measure { label: "Gap between sizes", unit: :chance, values: gaps })
-  measures + place_measures(compared)
-}
-
 fn rounded_text(value: Fraction, unit: Unit, settings: ReportSettings) -> Text {
   match unit {
     :chance => percent_text(value, settings.decimals)
@@ -67,16 +55,16 @@ fn rounded_text(value: Fraction, unit: Unit, settings: ReportSettings) -> Text {
   }
 }
 
-pub data Row { label: Text, cells: List<Text> }
+pub data TableRow { label: Text, cells: List<Text> }
 
-pub fn rounded_rows(measures: [Measure], settings: ReportSettings) -> List<Row> {
-  measures.map(measure => Row {
+pub fn rounded_rows(measures: [Measure], settings: ReportSettings) -> List<TableRow> {
+  measures.map(measure => TableRow {
     label: measure.label,
     cells: measure.values.map(value => rounded_text(value, measure.unit, settings)),
   })
 }
 
-fn table_text(title: Str, compared: [Odds], rows: [Row]) -> Text {
+fn table_text(title: Str, compared: [Odds], rows: [TableRow]) -> Text {
   var lines: List<List<Text>> = [[title] + compared.map(odds => rule_name(odds.rule))]
   for row in rows { lines.push([row.label] + row.cells) }
   unicode.format_table(
@@ -86,10 +74,10 @@ fn table_text(title: Str, compared: [Odds], rows: [Row]) -> Text {
 }
 
 // These rows, and then whether each rule meets the target.
-pub fn rounded_table(compared: [Odds], rows: [Row], settings: ReportSettings) -> Text {
+pub fn rounded_table(compared: [Odds], rows: [TableRow], settings: ReportSettings) -> Text {
   answers =
     compared.map(odds => copy (if meets(odds.usage, settings.target) { "yes" } else { "no" }))
-  table_text("Rule", compared, rows + [Row { label: "Meets the target", cells: answers }])
+  table_text("Rule", compared, rows + [TableRow { label: "Meets the target", cells: answers }])
 }
 
 const terminal_width = 80
@@ -108,7 +96,7 @@ pub fn exact_values(compared: [Odds], measures: [Measure], settings: ReportSetti
     return line_for_long_fractions
   }
 
-  rows = measures.map(measure => Row {
+  rows = measures.map(measure => TableRow {
     label: measure.label,
     cells: measure.values.map(value => value.exact_text()),
   })
@@ -162,44 +150,4 @@ pub fn line_recommending(rule: Rule) -> Text {
 pub fn recommendation(standings: [Standing], target: Target) -> Text {
   chosen = recommend(standings, target) else return line_recommending_none
   line_recommending(standings[chosen].rule)
-}
-
-fn tables(day: Day, compared: [Odds], standings: [Standing], settings: ReportSettings) -> Text {
-  measures = measures_of(day, compared, standings)
-  caps = compared.map(odds => "{i128(day.quota) + odds.rule.allowance()}")
-  rows = [Row { label: "Cap on people", cells: caps }] + rounded_rows(measures, settings)
-  exact = exact_values(compared, measures, settings)
-  "{rounded_table(compared, rows, settings)}\n{exact}"
-}
-
-pub fn day_report(day: Day, overrun: Places, settings: ReportSettings) -> Text {
-  // The tables are of all three rules on this day, with the ranger's settings.
-  claim before tables(shown_day, shown_odds, _, shown_settings) {
-    shown_day == day and shown_odds == compared_odds(day, overrun) and shown_settings == settings
-  }
-
-  // Wherever the report judges a rule, it goes by the ranger's target and an unrounded usage.
-  claim before meets(usage, judged_by) {
-    judged_by == settings.target and any odds in compared_odds(day, overrun) { odds.usage == usage }
-  }
-
-  // The last line names the rule that was chosen.
-  claim if recommend(day_standings(day, overrun, compared_odds(day, overrun)), settings.target)
-      is some(chosen) {
-    result.ends_with(line_recommending(compared_odds(day, overrun)[chosen].rule))
-  } else {
-    result.ends_with(line_recommending_none)
-  }
-
-  compared = compared_odds(day, overrun)
-  standings = day_standings(day, overrun, compared)
-  parties = day.applications.parties().with_noun("party", "parties")
-  people = day.applications.people.with_noun("person", "people")
-  places = day.quota.with_noun("place", "places")
-  sections: List<Text> = [
-    "{parties} ({people}) applied for {places}. The usage target is {settings.target}%.\n",
-    tables(day, compared, standings, settings),
-    warnings(day, overrun) + recommendation(standings, settings.target),
-  ]
-  sections.join("\n")
 }

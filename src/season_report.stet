@@ -1,7 +1,7 @@
 // Lays out the comparison of the rules over a season.
 import ./recommend { meets, recommend }
 import ./report {
-  Measure, ReportSettings, Row, exact_values, line_recommending, line_recommending_none,
+  Measure, ReportSettings, TableRow, exact_values, line_recommending, line_recommending_none,
   place_measures, recommendation, rounded_rows, rounded_table, size_measure, warnings,
 }
 import ./rules { Places, Rule, compared_rules }
@@ -34,9 +34,9 @@ fn tables(busy: BusyDays, by_rule: [SeasonOdds], settings: ReportSettings) -> Te
   places = place_measures(compared)
 
   allowances = compared.map(odds => "{odds.rule.allowance()}")
-  rows = [Row { label: "Allowed over each day", cells: allowances }]
+  rows = [TableRow { label: "Allowed over each day", cells: allowances }]
     + rounded_rows(fairness, settings)
-    + [Row { label: "Widest on", cells: by_rule.map(season => "{season.widest_on}") }]
+    + [TableRow { label: "Widest on", cells: by_rule.map(season => "{season.widest_on}") }]
     + rounded_rows(places, settings)
   exact = exact_values(compared, fairness + places, settings)
   "{rounded_table(compared, rows, settings)}\n{exact}"

@@ -20,12 +20,15 @@ pub type Method =
 
 pub fn compared_odds(day: Day, overrun: Places) -> List<Odds> {
   // The rules are spelled out here, so that this checks `compared_rules` too.
-  claim result.size == 3
-    and result[0] == odds_under(day, :skip)
-    and result[1] == odds_under(day, :stop)
-    and result[2] == odds_under(day, :overrun(overrun))
+  claim result.size == 3 and every at, rule in [Rule.skip, Rule.stop, Rule.overrun(overrun)] {
+    odds_under(day, rule) returns _ and result[at] == odds_under(day, rule)
+  }
 
-  compared_rules(overrun).map(rule => odds_under(day, rule))
+  // This is a loop for the proof's sake. `odds_under` may panic, and inside a `map` the prover
+  // can't tell that it has returned.
+  var compared = List<Odds>()
+  for rule in compared_rules(overrun) { compared.push(odds_under(day, rule)) }
+  compared
 }
 
 // Uses the method that looks quickest, unless a test gives one.

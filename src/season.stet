@@ -82,9 +82,14 @@ pub fn daily_odds(dated: DatedDay, overrun: Places, rule: Rule) -> DailyOdds {
 
 pub fn BusyDays.daily(self, rule: Rule) -> List<DailyOdds> {
   claim result.size == @days.size
-  claim every at, dated in @days { result[at] == daily_odds(dated, @overrun, rule) }
+  claim every at, dated in @days {
+    daily_odds(dated, @overrun, rule) returns _ and result[at] == daily_odds(dated, @overrun, rule)
+  }
 
-  @days.map(dated => daily_odds(dated, @overrun, rule))
+  // This is a loop for the proof's sake, as in `compared_odds`.
+  var daily = List<DailyOdds>()
+  for dated in @days { daily.push(daily_odds(dated, @overrun, rule)) }
+  daily
 }
 
 // A size's chance, weighted by its parties, if any applied that day.
@@ -169,6 +174,8 @@ pub fn season_odds(busy: BusyDays, rule: Rule) -> SeasonOdds {
   }
 
   daily = busy.daily(rule)
+  prove daily[0].day == busy.days[0].day
+  prove daily[0].odds.chances.size == daily[0].day.applications.by_size.size
   widest_day = daily[widest(daily)]
   SeasonOdds {
     odds: Odds {

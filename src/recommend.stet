@@ -94,11 +94,16 @@ spec fn is_as_good(own: Standing, other: Standing) -> Bool {
 proof fn as_good_is_transitive(a: Standing, b: Standing, c: Standing) {
   claim if is_as_good(a, b) and is_as_good(b, c) { is_as_good(a, c) }
 
-  // The gaps are in order. If the outer two tie, then all three do, and the tie-breaks are in
-  // order.
+  // The gaps are in order.
   at_most_is_transitive(a.gap, b.gap, c.gap)
+
+  // If the outer two tie, then the middle one ties with the first.
   at_most_is_transitive(b.gap, c.gap, a.gap)
+
+  // It ties with the last too.
   at_most_is_transitive(c.gap, a.gap, b.gap)
+
+  // The tie-breaks are in order.
   at_most_is_transitive(c.usage, b.usage, a.usage)
 }
 

@@ -36,7 +36,6 @@ pub proof fn one_busy_day_keeps_its_standing(
   claim season.widest_gap == own[at].gap
 
   daily = busy.daily(compared[at].rule)
-  prove daily[0].odds == compared[at]
   prove daily[0].gap.value == own[at].gap
 }
 

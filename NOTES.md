@@ -29,12 +29,14 @@ None.
 
 ### The report
 - A size that no rule can admit keeps its row in both tables, and counts in the parties and people at the top. In a season's row, those parties count as turned away.
+- If one size or none is left to count, every gap is 0, and the tie is broken as usual.
 - If no rule meets the target, none is recommended, and the exit code is still 0.
 - Exact fractions are printed when their table fits in 80 columns, and otherwise only with `--exact`.
 - A season's first line counts every date that has a party, and its second counts the busy ones.
 
 ### A season's file
 - The header is the first row with a heading that isn't blank. Every later row that isn't empty has to have as many cells as the header, or it's refused, naming its line.
+- The invisible characters that are disregarded around a column's name, inside or outside its quotes, are spaces, control characters, those that Unicode calls default ignorable, and bytes that aren't UTF-8. Below the header, only spaces are disregarded.
 - A heading is blank if it has only spaces, control characters and default ignorable characters. One of bytes that aren't UTF-8 isn't, since it may be a name in another alphabet.
 - An invisible character inside a name makes it another name, and so does a replacement character (U+FFFD) beside it, which can be seen.
 - A file whose lines end in lone CRs is refused.

@@ -3,6 +3,7 @@
 // Parties larger than the rule's cap are set aside first, and take no part.
 //
 // There are three methods for the rest, which give the same odds. This file chooses among them.
+// Each is explained in the file of its name, and shapes.stet says what openings and endings are.
 import big { Nat }
 import ./applications { Applications, people_in }
 import ./mixes { estimate_mixes, follow_mixes }
